@@ -1,0 +1,1 @@
+// Decides which microphone feeds each language channel of an interpreted meeting.
