@@ -1,0 +1,95 @@
+// What the daemon has reported about the room: who is there, and whose microphone is on.
+
+import ./language { Interpreter, Language, Mic }
+
+// Something that happened in the room. Reporting a button or a language twice changes nothing.
+pub type Event =
+  // A microphone on the floor was switched on.
+  | speaker_on(Mic)
+  | speaker_off(Mic)
+  // A floor microphone's language was declared. It stands until the next declaration.
+  | declared(Declaration)
+  // An interpreter sat down, with their microphone off.
+  | joined(Interpreter)
+  | left(Mic)
+  // An interpreter switched their microphone on, and so can be given a channel.
+  | interpreter_on(Mic)
+  | interpreter_off(Mic)
+
+pub data Declaration { mic: Mic, language: Language }
+
+// Why an event was refused. A refused event changes nothing.
+pub type Refusal =
+  // The event needs a floor microphone or a free one, and an interpreter has this one.
+  | mic_is_interpreters
+  // An interpreter can't join at a microphone that's on in the floor.
+  | mic_is_on_floor
+  // No interpreter has joined at this microphone.
+  | not_joined
+  // The interpreter has no two languages to work between.
+  | no_language_pair
+
+pub type Room {
+  // The floor microphones that are on, in the order they were switched on.
+  pub readonly speakers: List<Mic> = [],
+  declared: Map<Mic, Language> = Map(),
+  // The language being interpreted. It outlasts its speaker, since interpreters run some seconds
+  // behind and have a sentence to finish.
+  pub readonly spoken: Language? = none,
+  // Everyone who has joined, in the order they did.
+  pub readonly interpreters: List<Interpreter> = [],
+  // Those whose microphones are on, in the order they were switched on.
+  pub readonly on_air: List<Interpreter> = [],
+}
+
+pub fn Room.new() -> Room { Room {} }
+
+// Returns the microphone that has the floor.
+pub fn Room.floor(self) -> Mic? { @speakers.last() }
+
+pub fn Room.apply(edit self, event: Event) fails Refusal {
+  match event {
+    :speaker_on(mic) => {
+      @refuse_interpreters(mic)
+      @speakers.push_unique(mic)
+    }
+    :speaker_off(mic) => {
+      @refuse_interpreters(mic)
+      @speakers.retain(speaker => speaker != mic)
+    }
+    :declared(declaration) => {
+      @refuse_interpreters(declaration.mic)
+      @declared[declaration.mic] = declaration.language
+    }
+    :joined(interpreter) => {
+      @refuse_interpreters(interpreter.mic)
+      if @speakers.has(interpreter.mic) { fail :mic_is_on_floor }
+      if not has_language_pair(interpreter) { fail :no_language_pair }
+      @interpreters.push(interpreter)
+    }
+    :left(mic) => {
+      _ = @interpreter_at(mic)
+      @on_air.retain(interpreter => interpreter.mic != mic)
+      @interpreters.retain(interpreter => interpreter.mic != mic)
+    }
+    :interpreter_on(mic) => @on_air.push_unique(@interpreter_at(mic))
+    :interpreter_off(mic) => {
+      _ = @interpreter_at(mic)
+      @on_air.retain(interpreter => interpreter.mic != mic)
+    }
+  }
+
+  if @speakers.last() is some(mic) { @spoken = @declared.get(mic) }
+}
+
+fn Room.interpreter_at(self, mic: Mic) -> Interpreter fails Refusal {
+  @interpreters.first_where(interpreter => interpreter.mic == mic) else fail :not_joined
+}
+
+fn Room.refuse_interpreters(self, mic: Mic) fails Refusal {
+  if @interpreters.any(interpreter => interpreter.mic == mic) { fail :mic_is_interpreters }
+}
+
+fn has_language_pair(interpreter: Interpreter) -> Bool {
+  Language.all.any(from => Language.all.any(into => interpreter.can_work(from, into)))
+}

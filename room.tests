@@ -1,0 +1,61 @@
+import ./cast { anne, benoit, one_way }
+
+fn room_after(events: [Event]) -> Room {
+  var room = Room()
+  for event in events { room.apply(event) }
+  room
+}
+
+fn declare(mic: Mic, language: Language) -> Event { :declared(Declaration { mic, language }) }
+
+test "the latest microphone has the floor, and gives it back when it goes off" {
+  var room = room_after([declare(1, :english), declare(2, :french), :speaker_on(1), :speaker_on(2)])
+  expect room.floor() == 2 and room.spoken == :french
+  room.apply(:speaker_on(1))  // It's on already.
+  expect room.floor() == 2
+  room.apply(:speaker_off(2))
+  expect room.floor() == 1 and room.spoken == :english
+}
+
+test "only the declaration of the speaker who has the floor changes the language" {
+  var room = room_after([:speaker_on(1)])
+  expect room.spoken is none
+  room.apply(declare(1, :english))
+  room.apply(declare(2, :indigenous))
+  expect room.spoken == :english
+  room.apply(declare(1, :french))
+  expect room.spoken == :french
+}
+
+test "the language outlasts its speaker, but isn't passed on to the next" {
+  var room = room_after([declare(1, :french), :speaker_on(1), :speaker_off(1)])
+  expect room.floor() is none and room.spoken == :french
+  room.apply(:speaker_on(2))
+  expect room.spoken is none
+}
+
+test "interpreters join off air, and leaving takes them off air" {
+  var room = room_after([:joined(anne), :joined(benoit)])
+  expect room.on_air == []
+  for mic in [benoit.mic, anne.mic, benoit.mic] { room.apply(:interpreter_on(mic)) }
+  expect room.on_air == [benoit, anne]
+  room.apply(:interpreter_off(anne.mic))
+  room.apply(:left(benoit.mic))
+  expect room.on_air == [] and room.interpreters == [anne]
+}
+
+test "a microphone is never both a speaker's and an interpreter's" {
+  var room = room_after([:joined(anne), :speaker_on(benoit.mic)])
+  event: Event =
+    each(:speaker_on(anne.mic), :speaker_off(anne.mic), declare(anne.mic, :french), :joined(anne))
+  expect room.apply(event) fails :mic_is_interpreters
+  expect room.apply(:joined(benoit)) fails :mic_is_on_floor
+}
+
+test "an empty seat can't go on air or leave" {
+  var room = room_after([:joined(anne), :left(anne.mic)])
+  event: Event = each(:interpreter_on(anne.mic), :interpreter_off(anne.mic), :left(anne.mic))
+  expect room.apply(event) fails :not_joined
+}
+
+expect room_after([:joined(one_way(5, :french, :french))]) fails :no_language_pair
