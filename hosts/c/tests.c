@@ -1,0 +1,100 @@
+// Tests the library as a C program sees it.
+#include <stdio.h>
+#include <stdlib.h>
+#include "switchboard.h"
+
+#define EXPECT(condition)                                        \
+  do {                                                           \
+    if (!(condition)) {                                          \
+      printf("FAILED at line %d: %s\n", __LINE__, #condition);   \
+      exit(1);                                                   \
+    }                                                            \
+  } while (0)
+
+#define EVENT(name, ...) (&(switchboard_Event){.kind = switchboard_Event_##name, .name = __VA_ARGS__})
+
+#define REPORT(board, ...) \
+  EXPECT(switchboard_Switchboard_report(board, EVENT(__VA_ARGS__)).kind == switchboard_NothingOrRefusal_ok)
+
+#define EXPECT_FEED(plan, language, how, value)                                          \
+  EXPECT((plan).channels.data[switchboard_Language_##language].kind == switchboard_Feed_##how && \
+         (plan).channels.data[switchboard_Language_##language].how == (value))
+
+enum { SPEAKER = 1, ANNE = 11, IDA = 21 };
+
+static const switchboard_Languages official = {.english = true, .french = true};
+static const switchboard_Languages northern = {.english = true, .indigenous = true};
+
+static void join(switchboard_Switchboard *board, uint32_t mic, switchboard_Languages languages) {
+  REPORT(board, joined, {.mic = mic, .understands = languages, .speaks = languages});
+}
+
+// Begins a meeting in which Ida interprets the speaker into English, and Anne relays that.
+static void begin_relay(switchboard_Switchboard *board) {
+  switchboard_Switchboard_new(true, board);
+  join(board, ANNE, official);
+  join(board, IDA, northern);
+  REPORT(board, interpreter_on, ANNE);
+  REPORT(board, interpreter_on, IDA);
+  REPORT(board, declared, {.mic = SPEAKER, .language = switchboard_Language_indigenous});
+  REPORT(board, speaker_on, SPEAKER);
+}
+
+static void test_a_plan_outlives_its_switchboard(void) {
+  switchboard_Switchboard board;
+  begin_relay(&board);
+  switchboard_Plan plan = switchboard_Switchboard_plan(&board);
+  switchboard_drop_Switchboard(&board);
+
+  EXPECT_FEED(plan, english, direct, IDA);
+  EXPECT_FEED(plan, french, relay, ANNE);
+  EXPECT_FEED(plan, indigenous, floor, SPEAKER);
+  EXPECT(plan.seats.size == 2 && !plan.should_pause);
+
+  switchboard_Seat anne = plan.seats.data[0];
+  EXPECT(anne.mic == ANNE && anne.hears.is_some && anne.hears.value == IDA);
+  EXPECT(anne.job.is_some && anne.job.value.into == switchboard_Language_french);
+  switchboard_drop_Plan(&plan);
+}
+
+static void test_lost_coverage(void) {
+  switchboard_Switchboard board;
+  begin_relay(&board);
+  REPORT(&board, left, IDA);
+
+  switchboard_Plan plan = switchboard_Switchboard_plan(&board);
+  EXPECT_FEED(plan, english, unserved, switchboard_Reason_no_interpreter);
+  EXPECT_FEED(plan, french, unserved, switchboard_Reason_no_interpreter);
+  EXPECT(plan.should_pause);
+  switchboard_drop_Plan(&plan);
+  switchboard_drop_Switchboard(&board);
+}
+
+static void test_a_refused_event(void) {
+  switchboard_Switchboard board;
+  begin_relay(&board);
+  switchboard_NothingOrRefusal answer = switchboard_Switchboard_report(&board, EVENT(speaker_on, ANNE));
+  EXPECT(answer.kind == switchboard_NothingOrRefusal_failed);
+  EXPECT(answer.failed == switchboard_Refusal_mic_is_interpreters);
+
+  switchboard_Plan plan = switchboard_Switchboard_plan(&board);
+  EXPECT(plan.floor.is_some && plan.floor.value == SPEAKER);
+  switchboard_drop_Plan(&plan);
+  switchboard_drop_Switchboard(&board);
+}
+
+// A number that's no Language stops the call. Inside switchboard_TRY, the process carries on.
+static void test_a_malformed_event(void) {
+  switchboard_Switchboard board;
+  switchboard_Switchboard_new(true, &board);
+  switchboard_Event *event = EVENT(declared, {.mic = SPEAKER, .language = 3});
+  EXPECT(switchboard_TRY(NULL, switchboard_Switchboard_report(&board, event)) != switchboard_RETURNED);
+}
+
+int main(void) {
+  test_a_plan_outlives_its_switchboard();
+  test_lost_coverage();
+  test_a_refused_event();
+  test_a_malformed_event();
+  puts("The C tests passed.");
+}

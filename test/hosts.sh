@@ -1,0 +1,13 @@
+#!/bin/sh
+# Builds the library for C, and runs the C programs against it. It runs in the package's folder.
+set -eu
+
+stet build --lib c switchboard.stet -o dist/c
+
+compile() {
+  cc -O2 -Wall -Wextra -Werror -iquote dist/c "hosts/c/$1.c" \
+    dist/c/switchboard_rt.c dist/c/libswitchboard.a -pthread -o "dist/$1"
+}
+
+compile tests
+dist/tests
