@@ -2,6 +2,7 @@
 
 import arrays
 import ./language { Interpreter, Language, Languages, Mic }
+import ./prompts { Prompt }
 import ./room { Room }
 import ./routing { Job, Route, route_into, route_of }
 
@@ -32,6 +33,7 @@ pub data Seat {
   hears: Mic?,
   // What they're interpreting. It's none when their microphone feeds no channel.
   job: Job?,
+  prompt: Prompt,
 }
 
 pub data Plan {
@@ -45,7 +47,7 @@ pub data Plan {
   should_pause: Bool,
 }
 
-pub fn draw_up(offered: Languages, room: Room, routes: [Route]) -> Plan {
+pub fn draw_up(offered: Languages, room: Room, routes: [Route], prompts: Map<Mic, Prompt>) -> Plan {
   channels = arrays.map(Language.all, language => feed(language, offered, room, routes))
   Plan {
     floor: room.floor(),
@@ -54,6 +56,7 @@ pub fn draw_up(offered: Languages, room: Room, routes: [Route]) -> Plan {
       mic: interpreter.mic,
       hears: headset(interpreter, room, routes),
       job: route_of(routes, interpreter.mic)?.job,
+      prompt: prompts.get(interpreter.mic) else :nothing,
     }),
     should_pause: channels.any(each => each is :unserved(:undeclared | :no_interpreter)),
   }

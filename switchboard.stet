@@ -1,18 +1,34 @@
 // Decides which microphone feeds each language channel of an interpreted meeting. The daemon that
 // carries the sound reports each event, and then asks for the plan.
 
-import ./language { Languages }
+import ./fatigue { Fatigue }
+import ./language { Languages, Mic }
 import ./plan { Plan }
+import ./prompts { prompts }
 import ./room { Event, Refusal, Room }
 import ./routing { Route }
 
-// One meeting.
-pub type Switchboard { offered: Languages, room: Room, routes: List<Route> }
+pub data Settings {
+  // There are always English and French channels.
+  has_indigenous_channel: Bool,
+  // How long an interpreter works before being prompted to swap, in microseconds.
+  turn: Duration,
+  // How long an unbroken break has to be for them to start afresh, in microseconds.
+  rest: Duration,
+}
 
-// Begins a meeting in an empty room. It always has English and French channels.
-export fn Switchboard.new(has_indigenous_channel: Bool) -> Switchboard {
-  offered = Languages { english: true, french: true, indigenous: has_indigenous_channel }
-  Switchboard { offered, room: Room(), routes: [] }
+pub type BadTime = turn_not_positive | rest_not_positive | elapsed_negative
+
+// One meeting.
+pub type Switchboard { offered: Languages, room: Room, routes: List<Route>, fatigue: Fatigue }
+
+// Begins a meeting in an empty room.
+export fn Switchboard.new(settings: Settings) -> Switchboard fails BadTime {
+  if settings.turn <= 0s { fail :turn_not_positive }
+  if settings.rest <= 0s { fail :rest_not_positive }
+
+  offered = Languages { english: true, french: true, indigenous: settings.has_indigenous_channel }
+  Switchboard { offered, room: Room(), routes: [], fatigue: Fatigue(settings.turn, settings.rest) }
 }
 
 // Records something that happened in the room. Ask for a new plan afterward.
@@ -24,6 +40,18 @@ export fn Switchboard.report(edit self, event: Event) fails Refusal {
   }
 }
 
+// Says how many microseconds have passed since the last call, or since the meeting began. Call it
+// before each event and every second or so, and ask for a new plan afterward.
+export fn Switchboard.pass_time(edit self, elapsed: Duration) fails BadTime {
+  if elapsed < 0s { fail :elapsed_negative }
+
+  // Interpreters keep their channels through a silence, but it isn't work.
+  working: List<Mic> = if @room.floor() is none { [] } else { @routes.map(route => route.mic) }
+  @fatigue.pass(elapsed, working)
+}
+
 // Returns what each channel and each interpreter should hear now. The plan is a copy, which later
 // calls don't change.
-export fn Switchboard.plan(self) -> Plan { plan.draw_up(@offered, @room, @routes) }
+export fn Switchboard.plan(self) -> Plan {
+  plan.draw_up(@offered, @room, @routes, prompts(@room, @routes, @fatigue))
+}

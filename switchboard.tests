@@ -1,14 +1,20 @@
-import ./cast { anne, benoit, ida, joanasie, tina }
-import ./language { Interpreter, Language, Mic }
+import ./cast { anne, benoit, ida, joanasie, one_way, tina }
+import ./language { Interpreter, Language }
 import ./plan { Seat, Feed }
+import ./prompts { Prompt }
 import ./room { Declaration }
 import ./routing { Job }
 
 const speaker: Mic = 1
+const usual = Settings { has_indigenous_channel: true, turn: 30m, rest: 10m }
 
 // Returns a meeting in three languages, in which nobody has spoken yet.
-fn meeting(on_air: [Interpreter], resting: [Interpreter] = []) -> Switchboard {
-  var board = Switchboard(has_indigenous_channel: true)
+fn meeting(
+  on_air: [Interpreter],
+  resting: [Interpreter] = [],
+  settings: Settings = usual,
+) -> Switchboard {
+  var board = Switchboard(settings)
   for interpreter in on_air + resting { board.report(:joined(interpreter)) }
   for interpreter in on_air { board.report(:interpreter_on(interpreter.mic)) }
   board
@@ -25,8 +31,10 @@ fn Switchboard.seat(self, who: Interpreter) -> Seat {
   @plan().seats.first_where(seat => seat.mic == who.mic) else panic("they've joined")
 }
 
+fn Switchboard.prompts(self) -> List<Prompt> { @plan().seats.map(seat => seat.prompt) }
+
 test "before anyone speaks, the channels are unserved and there's nothing to pause" {
-  plan = Switchboard(has_indigenous_channel: false).plan()
+  plan = Switchboard(Settings { ..usual, has_indigenous_channel: false }).plan()
   expect plan.channels == [:unserved(:no_speaker), :unserved(:no_speaker), :unserved(:not_offered)]
   expect not plan.should_pause
 }
@@ -99,4 +107,81 @@ test "a speaker who hasn't declared a language is heard only in the booths" {
   board.report(:speaker_on(2))
   expect board.plan().channels.all(feed => feed == :unserved(:undeclared))
   expect board.plan().should_pause and board.seat(anne).hears == 2
+}
+
+test "lengths of time are checked" {
+  expect Switchboard(Settings { ..usual, turn: each(0s, -1m) }) fails :turn_not_positive
+  expect Switchboard(Settings { ..usual, rest: each(0s, -1m) }) fails :rest_not_positive
+  var board = meeting([])
+  expect board.pass_time(-1us) fails :elapsed_negative
+}
+
+test "partners are prompted after a turn, until they swap" {
+  var board = meeting([anne, ida], resting: [benoit])
+  board.speak(:english)
+  board.pass_time(29m)
+  expect board.prompts() == [:nothing, :nothing, :nothing]
+
+  board.pass_time(1m)
+  swap: List<Prompt> = [:hand_over_to(benoit.mic), :no_relief, :take_over_from(anne.mic)]
+  expect board.prompts() == swap
+  board.report(:interpreter_on(benoit.mic))
+  expect board.prompts() == swap and board.feed(:french) == :direct(anne.mic)
+
+  board.report(:interpreter_off(anne.mic))
+  expect board.prompts() == [:nothing, :no_relief, :nothing]
+  expect board.plan().channels == [:floor(speaker), :direct(benoit.mic), :direct(ida.mic)]
+}
+
+test "a silence isn't work" {
+  var board = meeting([anne])
+  board.speak(:english)
+  board.pass_time(29m)
+  board.report(:speaker_off(speaker))
+  board.pass_time(5m)
+  expect board.prompts() == [:nothing]
+}
+
+test "dropping out and joining again isn't a rest" {
+  var board = meeting([anne])
+  board.speak(:english)
+  board.pass_time(30m)
+  for event in [Event.left(anne.mic), :joined(anne), :interpreter_on(anne.mic)] {
+    board.report(event)
+  }
+
+  expect board.prompts() == [:no_relief]
+}
+
+test "a partner who's still tired isn't asked to take over" {
+  var board = meeting([anne, benoit], settings: Settings { ..usual, rest: 40m })
+  board.speak(:english)
+  board.pass_time(30m)
+  board.report(:interpreter_off(anne.mic))
+  board.pass_time(30m)
+  expect board.prompts() == [:nothing, :no_relief]
+  board.pass_time(10m)
+  expect board.prompts() == [:take_over_from(benoit.mic), :hand_over_to(anne.mic)]
+}
+
+test "the one partner who suits both goes to the booth that has no other" {
+  var board = meeting([anne, ida], resting: [tina, benoit])
+  board.speak(:english)
+  board.pass_time(30m)
+  expect board.prompts() == [
+    :hand_over_to(benoit.mic),
+    :hand_over_to(tina.mic),
+    :take_over_from(ida.mic),
+    :take_over_from(anne.mic),
+  ]
+}
+
+test "a partner who works both ways is preferred, unless another is on air already" {
+  into_french = one_way(40, :english, :french)
+  var board = meeting([anne], resting: [into_french, benoit])
+  board.speak(:english)
+  board.pass_time(30m)
+  expect board.seat(anne).prompt == :hand_over_to(benoit.mic)
+  board.report(:interpreter_on(into_french.mic))
+  expect board.seat(anne).prompt == :hand_over_to(into_french.mic)
 }

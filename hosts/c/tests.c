@@ -20,10 +20,19 @@
   EXPECT((plan).channels.data[switchboard_Language_##language].kind == switchboard_Feed_##how && \
          (plan).channels.data[switchboard_Language_##language].how == (value))
 
-enum { SPEAKER = 1, ANNE = 11, IDA = 21 };
+enum { SPEAKER = 1, ANNE = 11, BENOIT = 12, IDA = 21 };
 
 static const switchboard_Languages official = {.english = true, .french = true};
 static const switchboard_Languages northern = {.english = true, .indigenous = true};
+
+static const switchboard_Duration minute = 60 * 1000 * 1000;
+
+static switchboard_Switchboard begin(void) {
+  switchboard_Settings settings = {.has_indigenous_channel = true, .turn = 30 * minute, .rest = 10 * minute};
+  switchboard_SwitchboardOrBadTime made = switchboard_Switchboard_new(&settings);
+  EXPECT(made.kind == switchboard_SwitchboardOrBadTime_ok);
+  return made.ok;
+}
 
 static void join(switchboard_Switchboard *board, uint32_t mic, switchboard_Languages languages) {
   REPORT(board, joined, {.mic = mic, .understands = languages, .speaks = languages});
@@ -31,7 +40,7 @@ static void join(switchboard_Switchboard *board, uint32_t mic, switchboard_Langu
 
 // Begins a meeting in which Ida interprets the speaker into English, and Anne relays that.
 static void begin_relay(switchboard_Switchboard *board) {
-  switchboard_Switchboard_new(true, board);
+  *board = begin();
   join(board, ANNE, official);
   join(board, IDA, northern);
   REPORT(board, interpreter_on, ANNE);
@@ -70,6 +79,22 @@ static void test_lost_coverage(void) {
   switchboard_drop_Switchboard(&board);
 }
 
+static void test_swap_prompts(void) {
+  switchboard_Switchboard board;
+  begin_relay(&board);
+  join(&board, BENOIT, official);
+  EXPECT(switchboard_Switchboard_pass_time(&board, -1).kind == switchboard_NothingOrBadTime_failed);
+  EXPECT(switchboard_Switchboard_pass_time(&board, 30 * minute).kind == switchboard_NothingOrBadTime_ok);
+
+  switchboard_Plan plan = switchboard_Switchboard_plan(&board);
+  switchboard_Seat *seats = plan.seats.data;
+  EXPECT(seats[0].prompt.kind == switchboard_Prompt_hand_over_to && seats[0].prompt.hand_over_to == BENOIT);
+  EXPECT(seats[1].prompt.kind == switchboard_Prompt_no_relief);
+  EXPECT(seats[2].prompt.kind == switchboard_Prompt_take_over_from && seats[2].prompt.take_over_from == ANNE);
+  switchboard_drop_Plan(&plan);
+  switchboard_drop_Switchboard(&board);
+}
+
 static void test_a_refused_event(void) {
   switchboard_Switchboard board;
   begin_relay(&board);
@@ -85,8 +110,7 @@ static void test_a_refused_event(void) {
 
 // A number that's no Language stops the call. Inside switchboard_TRY, the process carries on.
 static void test_a_malformed_event(void) {
-  switchboard_Switchboard board;
-  switchboard_Switchboard_new(true, &board);
+  switchboard_Switchboard board = begin();
   switchboard_Event *event = EVENT(declared, {.mic = SPEAKER, .language = 3});
   EXPECT(switchboard_TRY(NULL, switchboard_Switchboard_report(&board, event)) != switchboard_RETURNED);
 }
@@ -94,6 +118,7 @@ static void test_a_malformed_event(void) {
 int main(void) {
   test_a_plan_outlives_its_switchboard();
   test_lost_coverage();
+  test_swap_prompts();
   test_a_refused_event();
   test_a_malformed_event();
   puts("The C tests passed.");
