@@ -1,7 +1,7 @@
 // Works out what to ask of each interpreter. A prompt is only advice, and never changes a route.
 
 import ./fatigue { Fatigue }
-import ./language { Interpreter, Mic }
+import ./language { Interpreter, Language, Languages, Mic }
 import ./room { Room }
 import ./routing { Route, route_of }
 
@@ -14,13 +14,26 @@ pub type Prompt =
   | take_over_from(Mic)
   // You're tired, and nobody here can take over.
   | no_relief
+  // Switch on, to serve a language that's unserved or to replace a relay.
+  | go_on_air
 
 // Returns the prompts of those who have one.
-pub fn prompts(room: Room, routes: [Route], fatigue: Fatigue) -> Map<Mic, Prompt> {
+pub fn prompts(
+  offered: Languages,
+  room: Room,
+  routes: [Route],
+  fatigue: Fatigue,
+) -> Map<Mic, Prompt> {
   var prompts = Map<Mic, Prompt>()
   var spare = room.interpreters.filter(each => {
     route_of(routes, each.mic) is none and not fatigue.is_tired(each.mic)
   })
+
+  // Coverage comes before relief.
+  for mic in needed_on_air(offered, room, routes, fatigue) {
+    prompts[mic] = :go_on_air
+    spare.retain(each => each.mic != mic)
+  }
 
   // Whoever has fewer partners chooses first, so as not to lose their only one to someone who had a
   // choice. After that, it's whoever has worked longer.
@@ -39,6 +52,24 @@ pub fn prompts(room: Room, routes: [Route], fatigue: Fatigue) -> Map<Mic, Prompt
   }
 
   prompts
+}
+
+// Returns those who would make the routes better by switching on, leaving out anyone who's tired.
+fn needed_on_air(offered: Languages, room: Room, routes: [Route], fatigue: Fatigue) -> List<Mic> {
+  spoken = room.spoken else return []
+  var off_air = room.interpreters.filter(each => {
+    not room.on_air.has(each) and not fatigue.is_tired(each.mic)
+  })
+
+  off_air.sort_by(each => fatigue.worked(each.mic))
+  ideal = routing.choose(offered, spoken, room.on_air + off_air, routes)
+  if merit(ideal, spoken) <= merit(routes, spoken) { return [] }
+  off_air.map(each => each.mic).filter(mic => route_of(ideal, mic) is not none)
+}
+
+// Returns how many channels are served, and how many of those directly.
+fn merit(routes: [Route], spoken: Language) -> (Int, Int) {
+  (routes.size, routes.count(route => route.job.from == spoken))
 }
 
 fn partners(route: Route, spare: [Interpreter]) -> List<Interpreter> {

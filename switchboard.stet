@@ -53,5 +53,5 @@ export fn Switchboard.pass_time(edit self, elapsed: Duration) fails BadTime {
 // Returns what each channel and each interpreter should hear now. The plan is a copy, which later
 // calls don't change.
 export fn Switchboard.plan(self) -> Plan {
-  plan.draw_up(@offered, @room, @routes, prompts(@room, @routes, @fatigue))
+  plan.draw_up(@offered, @room, @routes, prompts(@offered, @room, @routes, @fatigue))
 }

@@ -185,3 +185,31 @@ test "a partner who works both ways is preferred, unless another is on air alrea
   board.report(:interpreter_on(into_french.mic))
   expect board.seat(anne).prompt == :hand_over_to(into_french.mic)
 }
+
+test "one resting interpreter is called on air for each channel that needs one" {
+  var board = meeting([], resting: [anne, benoit, ida, joanasie])
+  board.speak(:indigenous)
+  expect board.prompts() == [:go_on_air, :nothing, :go_on_air, :nothing]
+  board.report(:interpreter_on(ida.mic))
+  expect board.prompts() == [:go_on_air, :nothing, :nothing, :nothing]
+  board.report(:interpreter_on(benoit.mic))
+  expect board.prompts().all(prompt => prompt == :nothing)
+}
+
+test "a resting interpreter is called on air to replace a relay, and only then" {
+  var board = meeting([anne, ida], resting: [tina])
+  board.speak(:english)
+  expect board.seat(tina).prompt == :nothing
+  board.speak(:indigenous)
+  expect board.seat(tina).prompt == :go_on_air and not board.plan().should_pause
+}
+
+test "a tired interpreter isn't called back until they've rested" {
+  var board = meeting([anne, ida])
+  board.speak(:english)
+  board.pass_time(30m)
+  board.report(:interpreter_off(ida.mic))
+  expect board.seat(ida).prompt == :nothing and board.plan().should_pause
+  board.pass_time(10m)
+  expect board.seat(ida).prompt == :go_on_air
+}
