@@ -3,7 +3,7 @@
 import ./fatigue { Fatigue }
 import ./language { Interpreter, Language, Languages, Mic }
 import ./room { Room }
-import ./routing { Route, route_of }
+import ./routing { Route, route_into, route_of }
 
 // What to show on an interpreter's console.
 pub type Prompt =
@@ -12,12 +12,13 @@ pub type Prompt =
   | hand_over_to(Mic)
   // This partner is tired. Switch on.
   | take_over_from(Mic)
-  // You're tired, and nobody here can take over.
+  // You're tired, and no partner is free to take over.
   | no_relief
   // Switch on, to serve a language that's unserved or to replace a relay.
   | go_on_air
 
-// Returns the prompts of those who have one.
+// Returns the prompts of those who have one. Serving a language has the first call on a spare
+// interpreter, relieving a partner the second, and ending a relay the last.
 pub fn prompts(
   offered: Languages,
   room: Room,
@@ -25,51 +26,51 @@ pub fn prompts(
   fatigue: Fatigue,
 ) -> Map<Mic, Prompt> {
   var prompts = Map<Mic, Prompt>()
-  var spare = room.interpreters.filter(each => {
-    route_of(routes, each.mic) is none and not fatigue.is_tired(each.mic)
-  })
+  spoken = room.spoken else return prompts
 
-  // Coverage comes before relief.
-  for mic in needed_on_air(offered, room, routes, fatigue) {
-    prompts[mic] = :go_on_air
-    spare.retain(each => each.mic != mic)
+  // Nobody who's tired is asked to start work.
+  fresh_on_air = room.on_air.filter(each => not fatigue.is_tired(each.mic))
+  fresh_off_air = room.interpreters
+    .filter(each => not room.on_air.has(each) and not fatigue.is_tired(each.mic))
+    .sorted_by(each => fatigue.worked(each.mic))
+
+  ideal = routing.choose(offered, spoken, room.on_air + fresh_off_air, routes)
+  needed = fresh_off_air.filter(each => route_of(ideal, each.mic) is not none)
+  if ideal.size > routes.size {
+    for each in needed { prompts[each.mic] = :go_on_air }
   }
+
+  spare = (fresh_on_air + fresh_off_air).filter(each => {
+    route_of(routes, each.mic) is none and not prompts.has(each.mic)
+  })
 
   // Whoever has fewer partners chooses first, so as not to lose their only one to someone who had a
   // choice. After that, it's whoever has worked longer.
-  var tired = routes.filter(route => fatigue.is_tired(route.mic))
-  tired.sort_by(route => (partners(route, spare).size, -fatigue.worked(route.mic)))
+  tired = routes
+    .filter(route => fatigue.is_tired(route.mic))
+    .sorted_by(route => (partners(route, spare).size, -fatigue.worked(route.mic)))
 
+  without_tired = routing.choose(offered, spoken, fresh_on_air, routes)
   for route in tired {
-    partner = best_partner(route, spare, room, fatigue) else {
+    free = spare.filter(each => not prompts.has(each.mic))
+    partner = best_partner(route, free, room) else successor(route, routes, without_tired)
+    if partner is some(mic) and not prompts.has(mic) {
+      prompts[route.mic] = :hand_over_to(mic)
+      prompts[mic] = :take_over_from(route.mic)
+    } else {
       prompts[route.mic] = :no_relief
-      continue
     }
+  }
 
-    prompts[route.mic] = :hand_over_to(partner)
-    prompts[partner] = :take_over_from(route.mic)
-    spare.retain(each => each.mic != partner)
+  if count_direct(ideal, spoken) > count_direct(routes, spoken) {
+    for each in needed { _ = prompts.get_or_insert(each.mic, :go_on_air) }
   }
 
   prompts
 }
 
-// Returns those who would make the routes better by switching on, leaving out anyone who's tired.
-fn needed_on_air(offered: Languages, room: Room, routes: [Route], fatigue: Fatigue) -> List<Mic> {
-  spoken = room.spoken else return []
-  var off_air = room.interpreters.filter(each => {
-    not room.on_air.has(each) and not fatigue.is_tired(each.mic)
-  })
-
-  off_air.sort_by(each => fatigue.worked(each.mic))
-  ideal = routing.choose(offered, spoken, room.on_air + off_air, routes)
-  if merit(ideal, spoken) <= merit(routes, spoken) { return [] }
-  off_air.map(each => each.mic).filter(mic => route_of(ideal, mic) is not none)
-}
-
-// Returns how many channels are served, and how many of those directly.
-fn merit(routes: [Route], spoken: Language) -> (Int, Int) {
-  (routes.size, routes.count(route => route.job.from == spoken))
+fn count_direct(routes: [Route], spoken: Language) -> Int {
+  routes.count(route => route.job.from == spoken)
 }
 
 fn partners(route: Route, spare: [Interpreter]) -> List<Interpreter> {
@@ -77,12 +78,23 @@ fn partners(route: Route, spare: [Interpreter]) -> List<Interpreter> {
 }
 
 // A partner who's on air already comes first, since routing will give them the channel. Next is one
-// who can also work the other way when the language changes, and then the freshest.
-fn best_partner(route: Route, spare: [Interpreter], room: Room, fatigue: Fatigue) -> Mic? {
-  able = partners(route, spare)
-  if room.on_air.first_where(each => able.has(each)) is some(ready) { return ready.mic }
+// who can also work the other way when the language changes. Ties go to the front of `spare`.
+fn best_partner(route: Route, spare: [Interpreter], room: Room) -> Mic? {
+  partners(route, spare)
+    .min_by(each => {
+      if room.on_air.has(each) {
+        0
+      } else if each.can_work(route.job.into, route.job.from) {
+        1
+      } else {
+        2
+      }
+    })?.mic
+}
 
-  able.min_by(each => {
-    (not each.can_work(route.job.into, route.job.from), fatigue.worked(each.mic))
-  })?.mic
+// Returns who would get a route's channel if the tired switched off, provided that no channel would
+// be lost. That finds a partner who switched on to take over, and was given the other channel.
+fn successor(route: Route, routes: [Route], without_tired: [Route]) -> Mic? {
+  if without_tired.size < routes.size { return none }
+  route_into(without_tired, route.job.into)?.mic
 }

@@ -1,4 +1,4 @@
-import ./cast { anne, benoit, ida, joanasie, one_way, tina }
+import ./cast { anne, benoit, ida, joanasie, one_way, tina, ulaayu }
 import ./language { Interpreter, Language }
 import ./plan { Seat, Feed }
 import ./prompts { Prompt }
@@ -212,4 +212,28 @@ test "a tired interpreter isn't called back until they've rested" {
   expect board.seat(ida).prompt == :nothing and board.plan().should_pause
   board.pass_time(10m)
   expect board.seat(ida).prompt == :go_on_air
+}
+
+test "relieving a tired interpreter comes before ending a relay, all through the handover" {
+  var board = meeting([anne, tina], resting: [ulaayu, benoit])
+  board.speak(:indigenous)
+  board.pass_time(30m)
+  board.report(:interpreter_on(benoit.mic))
+  board.report(:interpreter_off(anne.mic))
+  swap: List<Prompt> = [:nothing, :hand_over_to(ulaayu.mic), :take_over_from(tina.mic), :nothing]
+  expect board.prompts() == swap
+
+  // For now both can work directly, so Ulaayu is no longer spare.
+  board.report(:interpreter_on(ulaayu.mic))
+  expect board.feed(:french) == :direct(ulaayu.mic) and board.prompts() == swap
+
+  board.report(:interpreter_off(tina.mic))
+  expect board.plan().channels == [:direct(ulaayu.mic), :relay(benoit.mic), :floor(speaker)]
+}
+
+test "serving a language comes before relieving a tired interpreter" {
+  var board = meeting([anne], resting: [tina])
+  board.speak(:english)
+  board.pass_time(30m)
+  expect board.prompts() == [:no_relief, :go_on_air]
 }
