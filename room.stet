@@ -41,6 +41,14 @@ pub type Room {
   // Those whose microphones are on, in the order they were switched on.
   pub readonly on_air: List<Interpreter> = [],
 }
+  // A microphone belongs to one interpreter or to the floor.
+  claim every i, a in @interpreters {
+    not @speakers.has(a.mic) and every j, b in @interpreters {
+      if a.mic == b.mic { i == j }
+    }
+  }
+  claim every interpreter in @on_air { @interpreters.has(interpreter) }
+  claim if @speakers.last() is some(mic) { @spoken == @declared.get(mic) }
 
 pub fn Room.new() -> Room { Room {} }
 
@@ -48,6 +56,20 @@ pub fn Room.new() -> Room { Room {} }
 pub fn Room.floor(self) -> Mic? { @speakers.last() }
 
 pub fn Room.apply(edit self, event: Event) fails Refusal {
+  claim if fails { identical(self, old self) }
+
+  // Nobody stays on after switching off or leaving.
+  claim if event is :speaker_off(mic) { not @speakers.has(mic) }
+  claim if event is :interpreter_off(mic) | :left(mic) {
+    every each in @on_air { each.mic != mic }
+  }
+
+  // Nobody is on without having switched on.
+  claim every mic in @speakers { (old @speakers).has(mic) or event == :speaker_on(mic) }
+  claim every each in @on_air {
+    (old @on_air).has(each) or event == :interpreter_on(each.mic)
+  }
+
   match event {
     :speaker_on(mic) => {
       @refuse_interpreters(mic)

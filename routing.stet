@@ -20,6 +20,51 @@ pub fn route_of(routes: [Route], mic: Mic) -> Route? {
   routes.first_where(route => route.mic == mic)
 }
 
+// Whether the team can really work these routes: each has its own interpreter and channel, and
+// comes from the speaker or from a direct route.
+pub spec fn is_workable(
+  routes: [Route],
+  channels: Languages,
+  spoken: Language,
+  team: [Interpreter],
+) -> Bool {
+  routes.size <= 2
+    and every route in routes {
+      channels.has(route.job.into) and route.job.into != spoken and is_staffed(route, team)
+    }
+    and (routes.size == 0 or routes[0].job.from == spoken)
+    and if routes.size == 2 {
+      routes[0].mic != routes[1].mic
+        and routes[0].job.into != routes[1].job.into
+        and (routes[1].job.from == spoken or routes[1].job.from == routes[0].job.into)
+    }
+}
+
+spec fn is_staffed(route: Route, team: [Interpreter]) -> Bool {
+  any each in team {
+    each.mic == route.mic and each.can_work(route.job.from, route.job.into)
+  }
+}
+
+// Whether no other use of the team would serve more channels, or as many without a relay.
+pub spec fn is_best(
+  routes: [Route],
+  channels: Languages,
+  spoken: Language,
+  team: [Interpreter],
+) -> Bool {
+  every x in Language.all, a in team {
+    if channels.has(x) and a.can_work(spoken, x) {
+      routes.size >= 1 and every y in Language.all, b in team {
+        if channels.has(y) and y != x and y != spoken and b.mic != a.mic {
+          (if b.can_work(x, y) { routes.size == 2 })
+            and if b.can_work(spoken, y) { routes.size == 2 and routes[1].job.from == spoken }
+        }
+      }
+    }
+  }
+}
+
 // Returns the routes that serve the most channels, with the fewest relays. Among equally good ones,
 // it keeps people where `previous` had them, and otherwise prefers the front of `team`.
 pub fn choose(
@@ -28,6 +73,9 @@ pub fn choose(
   team: [Interpreter],
   previous: [Route],
 ) -> List<Route> {
+  claim is_workable(result, channels, spoken, team)
+  claim is_best(result, channels, spoken, team)
+
   (first, second) = other_languages(spoken, previous)
   to_first = Job { from: spoken, into: first }
   to_second = Job { from: spoken, into: second }
@@ -64,6 +112,21 @@ fn other_languages(spoken: Language, previous: [Route]) -> (Language, Language) 
 // Finds a different interpreter for each job. If the first choice for `a` was the only one who
 // could do `b`, then choosing for `b` first succeeds whenever anything can.
 fn staff_both(a: Job, b: Job, team: [Interpreter], previous: [Route]) -> List<Route>? {
+  claim if result is some(routes) {
+    routes.size == 2
+      and routes[0].job == a
+      and routes[1].job == b
+      and routes[0].mic != routes[1].mic
+      and is_staffed(routes[0], team)
+      and is_staffed(routes[1], team)
+  }
+
+  claim if result is none {
+    every x in team, y in team {
+      if x.can_work(a.from, a.into) and y.can_work(b.from, b.into) { x.mic == y.mic }
+    }
+  }
+
   for_a = try staff(a, team, previous, other: b)
   if staff(b, team, previous, busy: for_a.mic) is some(for_b) { return [for_a, for_b] }
 
@@ -80,6 +143,16 @@ fn staff(
   busy: Mic? = none,
   other: Job? = none,
 ) -> Route? {
+  claim if result is some(route) {
+    route.job == job and busy != route.mic and is_staffed(route, team)
+  }
+
+  claim if result is none {
+    every each in team {
+      if each.can_work(job.from, job.into) { busy == each.mic }
+    }
+  }
+
   able = team.filter(each => each.can_work(job.from, job.into) and busy != each.mic)
   chosen = try able.min_by(each => match route_of(previous, each.mic) {
     some(route) if route.job.into == job.into => 0
