@@ -1,12 +1,16 @@
 // Decides which microphone feeds each language channel of an interpreted meeting. The daemon that
 // carries the sound reports each event, and then asks for the plan.
 
+// A panic would take the audio daemon down with it.
+must not panic
+
 import ./fatigue { Fatigue }
-import ./language { Languages, Mic }
+import ./language { Language, Languages, Mic }
 import ./plan { Plan }
 import ./prompts { prompts }
 import ./room { Event, Refusal, Room }
 import ./routing { Route }
+import ./rules
 
 pub data Settings {
   // There are always English and French channels.
@@ -21,6 +25,13 @@ pub type BadTime = turn_not_positive | rest_not_positive | elapsed_negative
 
 // One meeting.
 pub type Switchboard { offered: Languages, room: Room, routes: List<Route>, fatigue: Fatigue }
+  claim match @room.spoken {
+    some(spoken) => {
+      routing.is_workable(@routes, @offered, spoken, @room.on_air)
+        and routing.is_best(@routes, @offered, spoken, @room.on_air)
+    }
+    none => @routes.is_empty()
+  }
 
 // Begins a meeting in an empty room.
 export fn Switchboard.new(settings: Settings) -> Switchboard fails BadTime {
@@ -33,6 +44,8 @@ export fn Switchboard.new(settings: Settings) -> Switchboard fails BadTime {
 
 // Records something that happened in the room. Ask for a new plan afterward.
 export fn Switchboard.report(edit self, event: Event) fails Refusal {
+  claim if fails { identical(self, old self) }
+
   @room.apply(event)
   @routes = match @room.spoken {
     some(spoken) => routing.choose(@offered, spoken, @room.on_air, @routes)
@@ -43,6 +56,9 @@ export fn Switchboard.report(edit self, event: Event) fails Refusal {
 // Says how many microseconds have passed since the last call, or since the meeting began. Call it
 // before each event and every second or so, and ask for a new plan afterward.
 export fn Switchboard.pass_time(edit self, elapsed: Duration) fails BadTime {
+  // Rule 6. Time alone takes nobody off their channel.
+  claim identical(self, Switchboard { ..old self, fatigue: @fatigue })
+
   if elapsed < 0s { fail :elapsed_negative }
 
   // Interpreters keep their channels through a silence, but it isn't work.
@@ -53,5 +69,15 @@ export fn Switchboard.pass_time(edit self, elapsed: Duration) fails BadTime {
 // Returns what each channel and each interpreter should hear now. The plan is a copy, which later
 // calls don't change.
 export fn Switchboard.plan(self) -> Plan {
+  claim rules.shows_the_room(result, @room)
+  claim rules.has_no_feedback(result)
+  claim every language in Language.all { rules.is_truthful(result, language, @offered, @room) }
+  claim if @room.spoken is some(spoken) { rules.prefers_direct(result, spoken, @room.on_air) }
+  claim if @room.spoken is some(spoken) {
+    rules.covers_all_it_can(result, @offered, spoken, @room.on_air)
+  }
+
+  claim rules.pauses_when_needed(result, @offered, @room)
+
   plan.draw_up(@offered, @room, @routes, prompts(@offered, @room, @routes, @fatigue))
 }

@@ -1,0 +1,119 @@
+// The rules in NOTES.md, as statements about a plan. They only look at what the daemon reported and
+// what it gets back, and use none of the code that makes a plan.
+
+import ./language { Interpreter, Language, Languages, Mic }
+import ./plan { Feed, Plan, Seat }
+import ./room { Room }
+import ./routing { Job }
+
+spec fn feed_of(plan: Plan, language: Language) -> Feed { plan.channels[Int(language)] }
+
+spec fn is_able(who: Interpreter, from: Language, into: Language) -> Bool {
+  from != into and who.understands.has(from) and who.speaks.has(into)
+}
+
+// Each interpreter has one seat, and the floor is the last speaker to switch on.
+pub spec fn shows_the_room(plan: Plan, room: Room) -> Bool {
+  plan.floor == room.speakers.last()
+    and plan.seats.size == room.interpreters.size
+    and every i, seat in plan.seats { seat.mic == room.interpreters[i].mic }
+}
+
+// Rule 1. A headset plays the floor, or someone else whose headset does, and the floor is never an
+// interpreter. So no chain of headsets comes back to where it began.
+pub spec fn has_no_feedback(plan: Plan) -> Bool {
+  every seat in plan.seats {
+    plan.floor != seat.mic and seat.hears != seat.mic and every source in plan.seats {
+      if seat.hears == source.mic { source.hears == plan.floor }
+    }
+  }
+}
+
+// Rules 2 and 4. A Feed has room for just one source. This says that it's a live one in the right
+// language, or else that the reason for having none is true.
+pub spec fn is_truthful(plan: Plan, language: Language, offered: Languages, room: Room) -> Bool {
+  if not offered.has(language) { return feed_of(plan, language) is :unserved(:not_offered) }
+
+  match feed_of(plan, language) {
+    :floor(mic) => plan.floor == mic and room.spoken == language
+    :direct(mic) => {
+      room.spoken is some(spoken) and is_working(plan, room, mic, plan.floor, spoken, language)
+    }
+    :relay(mic) => {
+      any pivot in Language.all {
+        feed_of(plan, pivot) is :direct(source)
+          and is_working(plan, room, mic, source, pivot, language)
+      }
+    }
+    :unserved(:not_offered) => false
+    :unserved(:no_speaker) =>
+      plan.floor is none and (room.spoken is none or room.spoken == language)
+    :unserved(:undeclared) => plan.floor is not none and room.spoken is none
+    :unserved(:no_interpreter) => room.spoken is some(spoken) and spoken != language
+  }
+}
+
+// Whether an interpreter is on air, has both languages, hears the source and is told the job.
+spec fn is_working(
+  plan: Plan,
+  room: Room,
+  mic: Mic,
+  source: Mic?,
+  from: Language,
+  into: Language,
+) -> Bool {
+  (any who in room.on_air { who.mic == mic and is_able(who, from, into) })
+    and every seat in plan.seats {
+      if seat.mic == mic { seat.hears == source and seat.job == Job { from, into } }
+    }
+}
+
+// Rule 3. If a channel is relayed, anyone on air who could do it directly is feeding the relay, and
+// nobody else could do that for them.
+pub spec fn prefers_direct(plan: Plan, spoken: Language, on_air: [Interpreter]) -> Bool {
+  every relayed in Language.all, pivot in Language.all {
+    if feed_of(plan, relayed) is :relay(_) and feed_of(plan, pivot) is :direct(source) {
+      every a in on_air {
+        if is_able(a, spoken, relayed) {
+          a.mic == source and every b in on_air {
+            if is_able(b, spoken, pivot) { b.mic == source }
+          }
+        }
+      }
+    }
+  }
+}
+
+// Rule 5. If someone on air can serve a channel, then one is served, and if two of them can serve
+// both channels, directly or by relay, then both are.
+pub spec fn covers_all_it_can(
+  plan: Plan,
+  offered: Languages,
+  spoken: Language,
+  on_air: [Interpreter],
+) -> Bool {
+  every x in Language.all, a in on_air {
+    if offered.has(x) and is_able(a, spoken, x) {
+      (any served in Language.all { feed_of(plan, served) is :direct(_) })
+        and every y in Language.all, b in on_air {
+          if offered.has(y)
+              and y != x
+              and y != spoken
+              and b.mic != a.mic
+              and (is_able(b, spoken, y) or is_able(b, x, y)) {
+            feed_of(plan, x) is not :unserved(_) and feed_of(plan, y) is not :unserved(_)
+          }
+        }
+    }
+  }
+}
+
+// Rule 5. While someone has the floor, the chair is asked to pause exactly when a listener is left
+// out. In a silence, it's when one would be if the last speaker went on.
+pub spec fn pauses_when_needed(plan: Plan, offered: Languages, room: Room) -> Bool {
+  plan.should_pause == any language in Language.all {
+    offered.has(language)
+      and feed_of(plan, language) is :unserved(_)
+      and (plan.floor is not none or (room.spoken is some(spoken) and spoken != language))
+  }
+}
