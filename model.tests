@@ -1,0 +1,214 @@
+// Runs generated meetings through the switchboard and through a slow model, which is written from
+// the spec and the notes. The model finds the best coverage by trying every use of every
+// interpreter.
+
+import random
+import ./cast { anne, benoit, ida, joanasie, one_way, set_of, tina, ulaayu }
+import ./language { Interpreter, Language, Mic }
+import ./plan { Plan }
+import ./room { Declaration, Event }
+import ./switchboard { Settings, Switchboard }
+
+const turn = 6
+const rest = 4
+
+// The last two share microphones with the first two, and speakers sometimes press Anne's.
+const people = [
+  anne,
+  benoit,
+  ida,
+  joanasie,
+  tina,
+  ulaayu,
+  one_way(anne.mic, :french, :english),
+  Interpreter {
+    mic: benoit.mic,
+    understands: set_of([:english, :french]),
+    speaks: set_of([:indigenous]),
+  },
+]
+
+const floor_mics: [Mic; 4] = [1, 2, 3, anne.mic]
+
+type Model {
+  languages: List<Language>,
+  speakers: List<Mic> = [],
+  declared: Map<Mic, Language> = Map(),
+  spoken: Language? = none,
+  present: Map<Mic, Interpreter> = Map(),
+  switched_on: Set<Mic> = Set(),
+  // Who was interpreting in each minute so far.
+  minutes: List<List<Mic>> = [],
+}
+
+// Returns whether the event is accepted.
+fn Model.apply(edit self, event: Event) -> Bool {
+  match event {
+    :speaker_on(mic) | :speaker_off(mic) if @present.has(mic) => return false
+    :speaker_on(mic) => if not @speakers.has(mic) { @speakers.push(mic) }
+    :speaker_off(mic) => @speakers = @speakers.filter(other => other != mic)
+    :declared(said) if @present.has(said.mic) => return false
+    :declared(said) => @declared[said.mic] = said.language
+    :joined(who) if @present.has(who.mic) or @speakers.has(who.mic) => return false
+    :joined(who) => @present[who.mic] = who
+    :left(mic) | :interpreter_on(mic) | :interpreter_off(mic) if not @present.has(mic) =>
+      return false
+    :left(mic) => {
+      @present.retain((other, _) => other != mic)
+      _ = @switched_on.swap_remove(mic)
+    }
+    :interpreter_on(mic) => _ = @switched_on.add(mic)
+    :interpreter_off(mic) => _ = @switched_on.swap_remove(mic)
+  }
+
+  if @speakers.last() is some(mic) { @spoken = @declared.get(mic) }
+  true
+}
+
+fn Model.is_tired(self, mic: Mic) -> Bool {
+  var worked = 0, idle = 0
+  for working in @minutes {
+    if working.has(mic) { (worked, idle) = (worked + 1, 0) } else { idle += 1 }
+    if idle >= rest { worked = 0 }
+  }
+
+  worked >= turn
+}
+
+// Returns the most channels that these microphones can serve, and the most of those that are
+// direct.
+fn Model.best(self, mics: [Mic]) -> (Int, Int) {
+  spoken = @spoken else return (0, 0)
+  team = @present.values().filter(who => mics.has(who.mic))
+  best_from([spoken], @languages.filter(language => language != spoken), team)
+}
+
+fn best_from(heard: [Language], wanted: [Language], team: [Interpreter]) -> (Int, Int) {
+  var best = (0, 0)
+  for who in team {
+    for into in wanted.filter(language => who.speaks.has(language)) {
+      if not heard.any(language => who.understands.has(language)) { continue }
+      (served, direct) = best_from(
+        heard + [into],
+        wanted.filter(language => language != into),
+        team.filter(other => other != who),
+      )
+
+      best = max(best, (served + 1, direct + if who.understands.has(heard[0]) { 1 } else { 0 }))
+    }
+  }
+
+  best
+}
+
+fn score(plan: Plan) -> (Int, Int) {
+  direct = plan.channels.count(feed => feed is :direct(_))
+  (direct + plan.channels.count(feed => feed is :relay(_)), direct)
+}
+
+fn working(plan: Plan) -> List<Mic> {
+  plan.channels.filter_map(feed => if feed is :direct(mic) | :relay(mic) { mic } else { none })
+}
+
+fn Model.check_sound(self, plan: Plan) {
+  expect plan.floor == @speakers.last()
+  expect plan.seats.map(seat => seat.mic) == @present.keys()
+  expect score(plan) == @best(@switched_on.keys())
+  expect working(plan).all(mic => @switched_on.has(mic))
+  expect plan.should_pause == match @spoken {
+    some(spoken) => working(plan).size < @languages.count(language => language != spoken)
+    none => not @speakers.is_empty()
+  }
+
+  for seat in plan.seats {
+    expect (seat.job is not none) == working(plan).has(seat.mic)
+
+    // Follow the sound upstream from this headset.
+    var passed = [seat.mic].map(mic => mic), source = seat.hears
+    while plan.seats.first_where(other => source == other.mic) is some(upstream) {
+      expect not passed.has(upstream.mic)
+      passed.push(upstream.mic)
+      source = upstream.hears
+    }
+
+    expect source == plan.floor
+  }
+}
+
+fn Model.check_prompts(self, plan: Plan) {
+  on = @switched_on.keys()
+  for seat in plan.seats {
+    is_due = working(plan).has(seat.mic) and @is_tired(seat.mic)
+    expect (seat.prompt is :hand_over_to(_) | :no_relief) == is_due
+    if seat.prompt is :take_over_from(_) | :go_on_air { expect not @is_tired(seat.mic) }
+
+    // A swap is put to both partners, and loses no channel.
+    if seat.prompt is :hand_over_to(partner) {
+      expect plan.seats.any(
+        other => other.mic == partner and other.prompt == :take_over_from(seat.mic)
+      )
+      expect @best(on.filter(mic => mic != seat.mic) + [partner]).0 >= score(plan).0
+    }
+
+    // Nobody goes without relief while a partner has nothing to do.
+    if seat.prompt is :no_relief and seat.job is some(job) {
+      for other in plan.seats.filter(each => each.job is none and each.prompt is :nothing) {
+        who = @present.get(other.mic) else panic("each seat is someone's")
+        expect @is_tired(who.mic)
+          or not (who.understands.has(job.from) and who.speaks.has(job.into))
+      }
+    }
+  }
+
+  // If those who are asked switch on, the coverage is as good as it can be without the tired.
+  asked =
+    plan.seats.filter(seat => seat.prompt is :go_on_air | :take_over_from(_)).map(seat => seat.mic)
+  possible = @best(on + @present.keys().filter(mic => not @is_tired(mic)))
+  expect @best(on + asked) == possible
+  if possible == score(plan) { expect plan.seats.all(seat => seat.prompt is not :go_on_air) }
+}
+
+// Events that add people and switch them on are the commoner, so that the booths are often busy.
+fn draw_event(edit rng: random.Rng) -> Event {
+  who = people[rng.below(people.size)]
+  mic = floor_mics[rng.below(floor_mics.size)]
+  match rng.below(12) {
+    0 => :speaker_on(mic)
+    1 => :speaker_off(mic)
+    2 | 3 => :declared(Declaration { mic, language: Language.all[rng.below(3)] })
+    4 | 5 => :joined(who)
+    6 => :left(who.mic)
+    7 | 8 => :interpreter_off(who.mic)
+    else => :interpreter_on(who.mic)
+  }
+}
+
+test "the switchboard agrees with the model" (seed: u32, has_indigenous_channel: Bool) {
+  var rng = random.new(seed)
+  var board = Switchboard(Settings { has_indigenous_channel, turn: turn * 1m, rest: rest * 1m })
+  var model = Model {
+    languages: Language.all.filter(each => each != :indigenous or has_indigenous_channel),
+  }
+
+  for _ in 0..150 {
+    before = board.plan()
+    spoken_before = model.spoken
+    event = draw_event(edit rng)
+    if model.apply(event) { board.report(event) } else { expect board.report(event) fails _ }
+
+    plan = board.plan()
+    model.check_sound(plan)
+    model.check_prompts(plan)
+
+    // Nobody is moved unless the language changed, someone at work stopped, or it does some good.
+    is_anyone_gone = working(before).any(mic => not model.switched_on.has(mic))
+    if model.spoken == spoken_before and not is_anyone_gone and score(plan) == score(before) {
+      expect working(plan) == working(before)
+    }
+
+    minutes = rng.below(3)
+    board.pass_time(minutes * 1m)
+    model.minutes.grow_by(minutes, if plan.floor is none { [] } else { working(plan) })
+    model.check_prompts(board.plan())
+  }
+}
