@@ -1,0 +1,58 @@
+The chair opens in French, which Ida doesn't know.
+  English    Anne, direct
+  French     Chair, on the floor
+  Inuktitut  Ida, by relay
+    Anne hears Chair, French into English
+    Benoit hears Chair
+    Ida hears Anne, English into Inuktitut
+
+An Elder answers in Inuktitut, and the relay turns round.
+  English    Ida, direct
+  French     Anne, by relay
+  Inuktitut  Elder, on the floor
+    Anne hears Ida, English into French
+    Benoit hears Ida
+    Ida hears Elder, Inuktitut into English
+
+Half an hour passes.
+  English    Ida, direct
+  French     Anne, by relay
+  Inuktitut  Elder, on the floor
+    Anne hears Ida, English into French  [hand over to Benoit]
+    Benoit hears Ida  [take over from Anne]
+    Ida hears Elder, Inuktitut into English  [tired, with no relief]
+
+Benoit takes over from Anne, and then Ida's connection drops.
+  English    UNSERVED: no interpreter
+  French     UNSERVED: no interpreter
+  Inuktitut  Elder, on the floor
+    Anne hears Elder
+    Benoit hears Elder
+  CHAIR, PLEASE PAUSE
+
+Tina sits down. She has all three languages.
+  English    UNSERVED: no interpreter
+  French     UNSERVED: no interpreter
+  Inuktitut  Elder, on the floor
+    Anne hears Elder
+    Benoit hears Elder
+    Tina hears Elder  [go on air]
+  CHAIR, PLEASE PAUSE
+
+Tina switches on.
+  English    Tina, direct
+  French     Benoit, by relay
+  Inuktitut  Elder, on the floor
+    Anne hears Tina
+    Benoit hears Tina, English into French
+    Tina hears Elder, Inuktitut into English
+
+Ida is back ten minutes later, which frees Tina to do French directly.
+  English    Ida, direct
+  French     Tina, direct
+  Inuktitut  Elder, on the floor
+    Anne hears Ida
+    Benoit hears Ida
+    Tina hears Elder, Inuktitut into French
+    Ida hears Elder, Inuktitut into English
+
