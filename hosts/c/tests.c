@@ -115,11 +115,43 @@ static void test_a_malformed_event(void) {
   EXPECT(switchboard_TRY(NULL, switchboard_Switchboard_report(&board, event)) != switchboard_RETURNED);
 }
 
+// Plays a meeting a second at a time, in which the language changes each minute and every swap prompt
+// is obeyed. Half of the interpreters are in each booth.
+static void test_a_long_meeting(uint32_t interpreters, int seconds) {
+  switchboard_Switchboard board = begin();
+  for (uint32_t i = 0; i < interpreters; i++) join(&board, 100 + i, i % 2 ? official : northern);
+  REPORT(&board, interpreter_on, 100);
+  REPORT(&board, interpreter_on, 101);
+  REPORT(&board, speaker_on, SPEAKER);
+
+  int swaps = 0;
+  for (int second = 0; second < seconds; second++) {
+    REPORT(&board, declared, {.mic = SPEAKER, .language = second / 60 % 3});
+    EXPECT(switchboard_Switchboard_pass_time(&board, minute / 60).kind == switchboard_NothingOrBadTime_ok);
+
+    switchboard_Plan plan = switchboard_Switchboard_plan(&board);
+    EXPECT(!plan.should_pause && plan.seats.size == interpreters);
+    for (size_t i = 0; i < plan.seats.size; i++) {
+      switchboard_Seat seat = plan.seats.data[i];
+      if (seat.prompt.kind != switchboard_Prompt_hand_over_to) continue;
+      REPORT(&board, interpreter_on, seat.prompt.hand_over_to);
+      REPORT(&board, interpreter_off, seat.mic);
+      swaps++;
+    }
+    switchboard_drop_Plan(&plan);
+  }
+
+  EXPECT(swaps == 2 * (seconds / 1800));  // Each booth swaps every half hour.
+  switchboard_drop_Switchboard(&board);
+}
+
 int main(void) {
   test_a_plan_outlives_its_switchboard();
   test_lost_coverage();
   test_swap_prompts();
   test_a_refused_event();
   test_a_malformed_event();
+  test_a_long_meeting(4, 24 * 3600);
+  test_a_long_meeting(1000, 3600);
   puts("The C tests passed.");
 }
