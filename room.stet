@@ -20,9 +20,9 @@ pub data Declaration { mic: Mic, language: Language }
 
 // Why an event was refused. A refused event changes nothing.
 pub type Refusal =
-  // The event needs a floor microphone or a free one, and an interpreter has this one.
+  // An interpreter already has this microphone.
   | mic_is_interpreters
-  // An interpreter can't join at a microphone that's on in the floor.
+  // An interpreter can't join at a floor microphone that's on.
   | mic_is_on_floor
   // No interpreter has joined at this microphone.
   | not_joined

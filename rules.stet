@@ -2,7 +2,7 @@
 // what it gets back, and use none of the code that makes a plan.
 
 import ./language { Interpreter, Language, Languages, Mic }
-import ./plan { Feed, Plan, Seat }
+import ./plan { Feed, Plan }
 import ./room { Room }
 import ./routing { Job }
 
@@ -50,6 +50,15 @@ pub spec fn is_truthful(plan: Plan, language: Language, offered: Languages, room
       plan.floor is none and (room.spoken is none or room.spoken == language)
     :unserved(:undeclared) => plan.floor is not none and room.spoken is none
     :unserved(:no_interpreter) => room.spoken is some(spoken) and spoken != language
+  }
+}
+
+// Rule 4. A headset plays the floor or a direct channel, so never a microphone that's off.
+pub spec fn plays_only_live_mics(plan: Plan) -> Bool {
+  every seat in plan.seats {
+    seat.hears == plan.floor or any language in Language.all {
+      feed_of(plan, language) is :direct(mic) and seat.hears == mic
+    }
   }
 }
 

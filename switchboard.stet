@@ -35,6 +35,13 @@ pub type Switchboard { offered: Languages, room: Room, routes: List<Route>, fati
 
 // Begins a meeting in an empty room.
 export fn Switchboard.new(settings: Settings) -> Switchboard fails BadTime {
+  claim fails == (settings.turn <= 0s or settings.rest <= 0s)
+  claim if succeeds {
+    every language in Language.all {
+      result.offered.has(language) == (language != :indigenous or settings.has_indigenous_channel)
+    }
+  }
+
   if settings.turn <= 0s { fail :turn_not_positive }
   if settings.rest <= 0s { fail :rest_not_positive }
 
@@ -71,6 +78,7 @@ export fn Switchboard.pass_time(edit self, elapsed: Duration) fails BadTime {
 export fn Switchboard.plan(self) -> Plan {
   claim rules.shows_the_room(result, @room)
   claim rules.has_no_feedback(result)
+  claim rules.plays_only_live_mics(result)
   claim every language in Language.all { rules.is_truthful(result, language, @offered, @room) }
   claim if @room.spoken is some(spoken) { rules.prefers_direct(result, spoken, @room.on_air) }
   claim if @room.spoken is some(spoken) {
