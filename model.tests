@@ -168,6 +168,19 @@ fn Model.check_prompts(self, plan: Plan) {
   if possible == score(plan) { expect plan.seats.all(seat => seat.prompt is not :go_on_air) }
 }
 
+// A direct interpreter who's still on air keeps their channel, unless moving them does some good.
+fn Model.check_nobody_is_moved(self, before: Plan, plan: Plan) {
+  for language in Language.all {
+    :direct(mic) = before.channels[Int(language)] else continue
+    who = @present.get(mic) else continue
+    if not @switched_on.has(mic) or plan.channels[Int(language)] == :direct(mic) { continue }
+
+    var pinned = Model { ..self, minutes: [] }
+    pinned.present[mic] = Interpreter { ..who, speaks: set_of([language]) }
+    expect pinned.best(@switched_on.keys()) < score(plan)
+  }
+}
+
 // Events that add people and switch them on are the commoner, so that the booths are often busy.
 fn draw_event(edit rng: random.Rng) -> Event {
   who = people[rng.below(people.size)]
@@ -205,6 +218,8 @@ test "the switchboard agrees with the model" (seed: u32, has_indigenous_channel:
     if model.spoken == spoken_before and not is_anyone_gone and score(plan) == score(before) {
       expect working(plan) == working(before)
     }
+
+    if model.spoken == spoken_before { model.check_nobody_is_moved(before, plan) }
 
     minutes = rng.below(3)
     board.pass_time(minutes * 1m)

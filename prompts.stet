@@ -93,7 +93,8 @@ fn best_partner(route: Route, spare: [Interpreter], room: Room) -> Mic? {
 }
 
 // Returns who would get a route's channel if the tired switched off, provided that no channel would
-// be lost. That finds a partner who switched on to take over, and was given the other channel.
+// be lost. That keeps a handover going when the partner who switched on was given the other
+// channel.
 fn successor(route: Route, routes: [Route], without_tired: [Route]) -> Mic? {
   if without_tired.size < routes.size { return none }
   route_into(without_tired, route.job.into)?.mic

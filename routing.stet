@@ -76,7 +76,7 @@ pub fn choose(
   claim is_workable(result, channels, spoken, team)
   claim is_best(result, channels, spoken, team)
 
-  (first, second) = other_languages(spoken, previous)
+  (first, second) = other_languages(spoken, team, previous)
   to_first = Job { from: spoken, into: first }
   to_second = Job { from: spoken, into: second }
 
@@ -95,18 +95,29 @@ pub fn choose(
   []
 }
 
-// Returns the two languages that aren't being spoken. The first wins a tie, so a channel that alone
-// was direct goes first, and doesn't lose its interpreter to the other.
-fn other_languages(spoken: Language, previous: [Route]) -> (Language, Language) {
+// Returns the two languages that aren't being spoken. The first wins a tie, so if only one
+// channel's interpreter can carry on directly, that channel goes first, and doesn't lose them to
+// the other.
+fn other_languages(
+  spoken: Language,
+  team: [Interpreter],
+  previous: [Route],
+) -> (Language, Language) {
   (a, b) = match spoken {
     :english => (Language.french, Language.indigenous)
     :french => (Language.english, Language.indigenous)
     :indigenous => (Language.english, Language.french)
   }
 
-  was_a_direct = previous.any(route => route.job == Job { from: spoken, into: a })
-  was_b_direct = previous.any(route => route.job == Job { from: spoken, into: b })
-  if was_b_direct and not was_a_direct { (b, a) } else { (a, b) }
+  carrying_on = previous.filter(route => {
+    team.any(each => each.mic == route.mic and each.can_work(spoken, route.job.into))
+  })
+
+  if route_into(carrying_on, a) is none and route_into(carrying_on, b) is not none {
+    (b, a)
+  } else {
+    (a, b)
+  }
 }
 
 // Finds a different interpreter for each job. If the first choice for `a` was the only one who

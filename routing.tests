@@ -58,5 +58,12 @@ test "filling one channel doesn't disturb the other" {
     :english,
     [tina, ulaayu],
     [works(anne, :english, :french), works(tina, :english, :indigenous)],
-  ) == [works(ulaayu, :english, :french), works(tina, :english, :indigenous)]
+  ) == [works(tina, :english, :indigenous), works(ulaayu, :english, :french)]
+}
+
+test "when one of two direct interpreters goes, the other keeps their channel" {
+  both = [works(ida, :indigenous, :english), works(tina, :indigenous, :french)]
+  expect choose(trilingual, :indigenous, [tina], both) == [works(tina, :indigenous, :french)]
+  expect choose(trilingual, :indigenous, [tina, anne], both)
+    == [works(tina, :indigenous, :french), works(anne, :french, :english)]
 }

@@ -220,15 +220,17 @@ test "relieving a tired interpreter comes before ending a relay, all through the
   board.pass_time(30m)
   board.report(:interpreter_on(benoit.mic))
   board.report(:interpreter_off(anne.mic))
-  swap: List<Prompt> = [:nothing, :hand_over_to(ulaayu.mic), :take_over_from(tina.mic), :nothing]
-  expect board.prompts() == swap
+  expect board.prompts()
+    == [:nothing, :hand_over_to(ulaayu.mic), :take_over_from(tina.mic), :nothing]
 
-  // For now both can work directly, so Ulaayu is no longer spare.
+  // For now both can work directly, so Ulaayu gets French, and Tina's channel will go to Benoit.
   board.report(:interpreter_on(ulaayu.mic))
-  expect board.feed(:french) == :direct(ulaayu.mic) and board.prompts() == swap
+  expect board.feed(:french) == :direct(ulaayu.mic)
+  expect board.prompts()
+    == [:nothing, :hand_over_to(benoit.mic), :nothing, :take_over_from(tina.mic)]
 
   board.report(:interpreter_off(tina.mic))
-  expect board.plan().channels == [:direct(ulaayu.mic), :relay(benoit.mic), :floor(speaker)]
+  expect board.plan().channels == [:relay(benoit.mic), :direct(ulaayu.mic), :floor(speaker)]
 }
 
 test "serving a language comes before relieving a tired interpreter" {
