@@ -13,3 +13,28 @@
 4. Listeners get their channel's language, from someone who hears and understands the source. A microphone that's off is never heard.
 5. No language goes unserved if the interpreters on air could cover the meeting, and the chair is asked to pause whenever one loses coverage.
 6. A tired interpreter is prompted to swap, but is never cut off for being tired.
+
+## Other rules
+The floor:
+- When the speaker switches off, the floor goes back to the latest microphone that's still on.
+- If there's none, the interpreters keep their channels so that they can finish, and the speaker's own channel is unserved. That alone doesn't ask for a pause, but a language that lost its interpreter goes on asking until it's covered or someone speaks a language that can be.
+- A change of language reroutes at once, without waiting for the interpreters to finish.
+- A microphone keeps its declared language. If it has none, every channel is unserved and the chair is asked to pause, since guessing could put the wrong language on a channel. Interpreters still hear the speaker.
+- The Indigenous language may be spoken and interpreted in a meeting that has no channel for it.
+- What an unserved channel plays is up to the daemon.
+
+Interpreters:
+- An interpreter can work from any language that they understand into any other that they speak. Anyone who can do the same job is a partner.
+- Switching on doesn't take a channel from a partner. The handover happens when the outgoing interpreter switches off. A lone interpreter who switches off loses coverage at once, so the daemon shouldn't report a cough button.
+- While the language stays the same, a direct interpreter is only moved off their channel if that serves another or ends a relay. A vacant channel goes to the free interpreter who has been on air longest.
+- If only one of two channels can be served directly, it's the one that gives more coverage, then the one whose interpreter can carry on, and then the first of English, French and the Indigenous language.
+- An interpreter who doesn't understand the speaker hears a direct interpretation that they do understand, or else the floor. That holds while they rest too.
+- A microphone can't be the floor's and an interpreter's at once. To change an interpreter's languages, they leave and join again.
+
+Tiredness and prompts:
+- Work is time spent on a channel while someone has the floor. It adds up across short breaks, and only an unbroken rest clears it.
+- Tiredness goes with the microphone, and survives leaving and joining again. So someone new at a seat inherits it until the seat has had a full rest.
+- A spare interpreter is first asked to serve an unserved language, then to relieve a tired partner, and last to end a relay.
+- Nobody who's tired is asked to start work, even if the meeting has to pause. They may still switch on.
+- The partner who's asked is one who's on air already, or else one who can also work in the other direction, and then whoever has worked least.
+- If no partner is spare, a tired interpreter is still prompted to hand over when the others on air can keep every served channel going, if need be by relay. The prompt names whoever would get the channel.
