@@ -1,6 +1,5 @@
 // The answer that the daemon gets: what everyone should hear.
 
-import arrays
 import ./language { Interpreter, Language, Languages, Mic }
 import ./prompts { Prompt }
 import ./room { Room }
@@ -48,7 +47,12 @@ pub data Plan {
 }
 
 pub fn draw_up(offered: Languages, room: Room, routes: [Route], prompts: Map<Mic, Prompt>) -> Plan {
-  channels = arrays.map(Language.all, language => feed(language, offered, room, routes))
+  channels = [
+    feed(:english, offered, room, routes),
+    feed(:french, offered, room, routes),
+    feed(:indigenous, offered, room, routes),
+  ]
+
   Plan {
     floor: room.floor(),
     channels,
