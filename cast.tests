@@ -19,9 +19,10 @@ pub fn one_way(mic: Mic, from: Language, into: Language) -> Interpreter {
   Interpreter { mic, understands: set_of([from]), speaks: set_of([into]) }
 }
 
-// Two partners in the English and French booth.
+// Three partners in the English and French booth.
 pub const anne = between(11, [:english, :french])
 pub const benoit = between(12, [:english, :french])
+pub const claire = between(13, [:english, :french])
 
 // Two partners in the Inuktitut booth, who have no French.
 pub const ida = between(21, [:indigenous, :english])

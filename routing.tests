@@ -1,4 +1,4 @@
-import ./cast { anne, benoit, ida, one_way, set_of, tina, ulaayu }
+import ./cast { anne, benoit, between, ida, one_way, set_of, tina, ulaayu }
 
 const bilingual = set_of([:english, :french])
 const trilingual = set_of(Language.all)
@@ -45,6 +45,20 @@ test "one interpreter serves one channel, and stays on it" {
   expect choose(trilingual, :indigenous, [tina], []) == [works(tina, :indigenous, :english)]
   on_french = [works(tina, :indigenous, :french)]
   expect choose(trilingual, :indigenous, [tina], on_french) == on_french
+}
+
+test "a tie between two channels goes to English, and then to French" {
+  expect choose(trilingual, :english, [tina], []) == [works(tina, :english, :french)]
+  expect choose(trilingual, :french, [tina], []) == [works(tina, :french, :english)]
+  expect choose(trilingual, :indigenous, [tina], []) == [works(tina, :indigenous, :english)]
+}
+
+test "a tie between two ways round a relay is settled in the same order" {
+  no_english = between(40, [:french, :indigenous])
+  expect choose(trilingual, :english, [no_english, tina], [])
+    == [works(tina, :english, :french), works(no_english, :french, :indigenous)]
+  expect choose(trilingual, :french, [ida, tina], [])
+    == [works(tina, :french, :english), works(ida, :english, :indigenous)]
 }
 
 test "a relay isn't turned round for nothing" {

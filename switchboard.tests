@@ -1,4 +1,4 @@
-import ./cast { anne, benoit, ida, joanasie, one_way, tina, ulaayu }
+import ./cast { anne, benoit, claire, ida, joanasie, one_way, tina, ulaayu }
 import ./language { Interpreter, Language }
 import ./plan { Seat, Feed }
 import ./prompts { Prompt }
@@ -61,6 +61,13 @@ test "a relay interpreter and their partner hear the direct interpreter" {
   ]
 }
 
+test "a spare interpreter who understands the speaker hears the speaker, on air or off" {
+  var board = meeting([anne, ida, benoit, tina], resting: [ulaayu])
+  board.speak(:english)
+  expect board.plan().seats.count(seat => seat.job is none) == 3
+  expect board.plan().seats.all(seat => seat.hears == speaker)
+}
+
 test "a relay ends when a direct interpreter goes on air, and not when they only sit down" {
   var board = meeting([anne, ida], resting: [tina])
   board.speak(:indigenous)
@@ -114,6 +121,19 @@ test "lengths of time are checked" {
   expect Switchboard(Settings { ..usual, rest: each(0s, -1m) }) fails :rest_not_positive
   var board = meeting([])
   expect board.pass_time(-1us) fails :elapsed_negative
+}
+
+test "a refused, negative time is neither work nor rest" {
+  var board = meeting([anne, ida])
+  board.speak(:english)
+  board.pass_time(30m)
+  board.report(:interpreter_off(ida.mic))
+  board.pass_time(10m - 1us)
+
+  expect board.pass_time(each(-1us, -1h)) fails :elapsed_negative
+  expect board.prompts() == [:no_relief, :nothing]
+  board.pass_time(1us)
+  expect board.prompts() == [:no_relief, :go_on_air]
 }
 
 test "partners are prompted after a turn, until they swap" {
@@ -174,6 +194,27 @@ test "the one partner who suits both goes to the booth that has no other" {
     :take_over_from(ida.mic),
     :take_over_from(anne.mic),
   ]
+}
+
+test "when two need the same partner, the one who has worked longer gets them" {
+  (earlier, later) = each((anne, ida), (ida, anne))
+  var board = meeting([earlier], resting: [later, tina])
+  board.speak(:english)
+  board.pass_time(1m)
+  board.report(:interpreter_on(later.mic))
+  board.pass_time(30m)
+  expect board.prompts() == [:hand_over_to(tina.mic), :no_relief, :take_over_from(earlier.mic)]
+}
+
+test "the partner who has worked least is asked, whoever joined first" {
+  var board = meeting([benoit, claire, anne], settings: Settings { ..usual, rest: 1h })
+  board.speak(:english)
+  board.pass_time(10m)
+  board.report(:interpreter_off(benoit.mic))
+  board.pass_time(5m)
+  board.report(:interpreter_off(claire.mic))
+  board.pass_time(30m)
+  expect board.prompts() == [:nothing, :take_over_from(anne.mic), :hand_over_to(claire.mic)]
 }
 
 test "a partner who works both ways is preferred, unless another is on air already" {
