@@ -3,6 +3,7 @@
 // With three languages, at most two channels need interpreting. So there are only a few shapes that
 // an answer can have, and trying them from best to worst finds the best one.
 
+import ./fatigue { Fatigue }
 import ./language { Interpreter, Language, Languages, Mic }
 
 pub data Job { from: Language, into: Language }
@@ -63,6 +64,24 @@ pub spec fn is_best(
       }
     }
   }
+}
+
+// Returns the routes after something has changed in the room. Someone who's tired and has stopped
+// work is the last choice for a channel. Someone who's still at work keeps their place in line,
+// since nobody is cut off for being tired.
+pub fn reroute(
+  channels: Languages,
+  spoken: Language,
+  on_air: [Interpreter],
+  previous: [Route],
+  fatigue: Fatigue,
+) -> List<Route> {
+  claim is_workable(result, channels, spoken, on_air)
+  claim is_best(result, channels, spoken, on_air)
+
+  team =
+    on_air.sorted_by(each => route_of(previous, each.mic) is none and fatigue.is_tired(each.mic))
+  choose(channels, spoken, team, previous)
 }
 
 // Returns the routes that serve the most channels, with the fewest relays. Among equally good ones,

@@ -55,7 +55,7 @@ export fn Switchboard.report(edit self, event: Event) fails Refusal {
 
   @room.apply(event)
   @routes = match @room.spoken {
-    some(spoken) => routing.choose(@offered, spoken, @room.on_air, @routes)
+    some(spoken) => routing.reroute(@offered, spoken, @room.on_air, @routes, @fatigue)
     none => []
   }
 }

@@ -184,6 +184,35 @@ test "a partner who's still tired isn't asked to take over" {
   expect board.prompts() == [:take_over_from(benoit.mic), :hand_over_to(anne.mic)]
 }
 
+test "a channel that's handed over goes to the fresh partner, not to a tired one who's on air" {
+  settings = Settings { has_indigenous_channel: false, turn: 30m, rest: 40m }
+  var board = meeting([anne], resting: [benoit, claire], settings: settings)
+  board.speak(:english)
+  board.pass_time(30m)
+  board.report(:interpreter_on(benoit.mic))
+  board.report(:interpreter_off(anne.mic))
+  board.report(:interpreter_on(anne.mic))
+  board.pass_time(30m)
+  expect board.prompts() == [:nothing, :hand_over_to(claire.mic), :take_over_from(benoit.mic)]
+
+  board.report(:interpreter_on(claire.mic))
+  board.report(:interpreter_off(benoit.mic))
+  expect board.feed(:french) == :direct(claire.mic)
+
+  // Being tired doesn't stop Anne from covering, when there's nobody else.
+  board.report(:interpreter_off(claire.mic))
+  expect board.feed(:french) == :direct(anne.mic)
+}
+
+test "a tired interpreter isn't cut off when the language changes" {
+  var board = meeting([anne, benoit])
+  board.speak(:english)
+  board.pass_time(30m)
+  board.speak(:french)
+  expect board.feed(:english) == :direct(anne.mic)
+  expect board.prompts() == [:hand_over_to(benoit.mic), :take_over_from(anne.mic)]
+}
+
 test "the one partner who suits both goes to the booth that has no other" {
   var board = meeting([anne, ida], resting: [tina, benoit])
   board.speak(:english)
