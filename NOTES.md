@@ -37,4 +37,7 @@ Tiredness and prompts:
 - A spare interpreter is first asked to serve an unserved language, then to relieve a tired partner, and last to end a relay.
 - Nobody who's tired is asked to start work, even if the meeting has to pause. They may still switch on.
 - The partner who's asked is one who's on air already, or else one who can also work in the other direction, and then whoever has worked least.
-- If no partner is spare, a tired interpreter is still prompted to hand over when the others on air can keep every served channel going, if need be by relay. The prompt names whoever would get the channel.
+- If two tired interpreters need the same partner, the one with fewer partners gets them, then the one who has worked longer, and then the first in the order of the channels. While both booths swap, a partner who suits both may get the other's channel, and the second prompt is then corrected.
+- If no partner is spare, a tired interpreter is still prompted to hand over when the others can keep every served channel going, by a relay or by changing channel. The prompt names whoever has to switch on first, if anyone does. Otherwise it names whoever would get the channel, or the other channel if its tired interpreter would move across.
+- Switching off when told to, with the partner on, never loses a channel or puts someone tired to work. So a tired interpreter who's on air with no job can hold up a handover to a relay, since rule 3 would give them the channel. That lasts until they switch off or have rested.
+- Rules 3 and 5 come first, so a partner who switches on may be given another channel, and the prompts then change.

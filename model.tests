@@ -9,8 +9,8 @@ import ./plan { Plan }
 import ./room { Declaration, Event }
 import ./switchboard { Settings, Switchboard }
 
-const turn = 6
-const rest = 4
+pub const turn = 6
+pub const rest = 4
 
 // The last two share microphones with the first two, and speakers sometimes press Anne's.
 const people = [
@@ -30,7 +30,7 @@ const people = [
 
 const floor_mics: [Mic; 4] = [1, 2, 3, anne.mic]
 
-type Model {
+pub data Model {
   languages: List<Language>,
   speakers: List<Mic> = [],
   declared: Map<Mic, Language> = Map(),
@@ -42,7 +42,7 @@ type Model {
 }
 
 // Returns whether the event is accepted.
-fn Model.apply(edit self, event: Event) -> Bool {
+pub fn Model.apply(edit self, event: Event) -> Bool {
   match event {
     :speaker_on(mic) | :speaker_off(mic) if @present.has(mic) => return false
     :speaker_on(mic) => if not @speakers.has(mic) { @speakers.push(mic) }
@@ -65,7 +65,7 @@ fn Model.apply(edit self, event: Event) -> Bool {
   true
 }
 
-fn Model.is_tired(self, mic: Mic) -> Bool {
+pub fn Model.is_tired(self, mic: Mic) -> Bool {
   var worked = 0, idle = 0
   for working in @minutes {
     if working.has(mic) { (worked, idle) = (worked + 1, 0) } else { idle += 1 }
@@ -77,7 +77,7 @@ fn Model.is_tired(self, mic: Mic) -> Bool {
 
 // Returns the most channels that these microphones can serve, and the most of those that are
 // direct.
-fn Model.best(self, mics: [Mic]) -> (Int, Int) {
+pub fn Model.best(self, mics: [Mic]) -> (Int, Int) {
   spoken = @spoken else return (0, 0)
   team = @present.values().filter(who => mics.has(who.mic))
   best_from([spoken], @languages.filter(language => language != spoken), team)
@@ -101,16 +101,16 @@ fn best_from(heard: [Language], wanted: [Language], team: [Interpreter]) -> (Int
   best
 }
 
-fn score(plan: Plan) -> (Int, Int) {
+pub fn score(plan: Plan) -> (Int, Int) {
   direct = plan.channels.count(feed => feed is :direct(_))
   (direct + plan.channels.count(feed => feed is :relay(_)), direct)
 }
 
-fn working(plan: Plan) -> List<Mic> {
+pub fn working(plan: Plan) -> List<Mic> {
   plan.channels.filter_map(feed => if feed is :direct(mic) | :relay(mic) { mic } else { none })
 }
 
-fn Model.check_sound(self, plan: Plan) {
+pub fn Model.check_sound(self, plan: Plan) {
   expect plan.floor == @speakers.last()
   expect plan.seats.map(seat => seat.mic) == @present.keys()
   expect score(plan) == @best(@switched_on.keys())
@@ -135,7 +135,7 @@ fn Model.check_sound(self, plan: Plan) {
   }
 }
 
-fn Model.check_prompts(self, plan: Plan) {
+pub fn Model.check_prompts(self, plan: Plan) {
   on = @switched_on.keys()
   for seat in plan.seats {
     is_due = working(plan).has(seat.mic) and @is_tired(seat.mic)

@@ -303,6 +303,85 @@ test "relieving a tired interpreter comes before ending a relay, all through the
   expect board.plan().channels == [:relay(benoit.mic), :direct(ulaayu.mic), :floor(speaker)]
 }
 
+test "if the partner who switches on is needed elsewhere, someone is asked to free them" {
+  var board = meeting([anne], resting: [ida, tina])
+  board.speak(:english)
+  board.pass_time(30m)
+  expect board.prompts() == [:hand_over_to(tina.mic), :go_on_air, :take_over_from(anne.mic)]
+
+  board.report(:interpreter_on(tina.mic))
+  expect board.feed(:indigenous) == :direct(tina.mic)
+  expect board.prompts() == [:hand_over_to(ida.mic), :take_over_from(anne.mic), :nothing]
+
+  board.report(:interpreter_on(ida.mic))
+  expect board.prompts() == [:hand_over_to(tina.mic), :nothing, :take_over_from(anne.mic)]
+
+  board.report(:interpreter_off(anne.mic))
+  expect board.plan().channels == [:floor(speaker), :direct(tina.mic), :direct(ida.mic)]
+}
+
+test "a relay can relieve one tired interpreter, though it has to work from another" {
+  into_french = one_way(40, :indigenous, :french)
+  var board = meeting([anne, ida, into_french])
+  board.speak(:english)
+  board.pass_time(30m)
+  expect board.prompts() == [:hand_over_to(into_french.mic), :no_relief, :take_over_from(anne.mic)]
+}
+
+test "a tired interpreter can be relieved by turning a relay round" {
+  into_french = one_way(40, :english, :french)
+  into_english = one_way(41, :french, :english)
+  var board = meeting([tina, into_french], resting: [into_english])
+  board.speak(:indigenous)
+  board.pass_time(30m)
+  swap: List<Prompt> = [
+    :no_relief,
+    :hand_over_to(into_english.mic),
+    :take_over_from(into_french.mic),
+  ]
+  expect board.prompts() == swap
+  board.report(:interpreter_on(into_english.mic))
+  expect board.prompts() == swap
+
+  board.report(:interpreter_off(into_french.mic))
+  expect board.plan().channels == [:relay(into_english.mic), :direct(tina.mic), :floor(speaker)]
+}
+
+test "two who are equally tired don't trade their partner when something else happens" {
+  var board = meeting([ida], resting: [anne, tina])
+  board.speak(:english)
+  board.report(:interpreter_on(anne.mic))
+  board.pass_time(30m)
+  swap: List<Prompt> = [:no_relief, :hand_over_to(tina.mic), :take_over_from(anne.mic)]
+  expect board.prompts() == swap
+  board.report(:interpreter_on(tina.mic))
+  expect board.prompts() == swap
+}
+
+test "one booth's swap never counts on an interpreter who is leaving the other" {
+  var board = meeting([anne, tina], resting: [ida, joanasie])
+  board.speak(:english)
+  board.pass_time(30m)
+  expect board.prompts()
+    == [:no_relief, :hand_over_to(ida.mic), :take_over_from(tina.mic), :nothing]
+}
+
+test "nobody is told to hand over to a relay if someone tired would get the channel directly" {
+  into_french = one_way(40, :indigenous, :french)
+  var board = meeting([benoit, anne, into_french], [ida], Settings { ..usual, rest: 40m })
+  board.speak(:english)
+  board.pass_time(30m)
+  board.report(:interpreter_off(benoit.mic))
+  board.report(:interpreter_on(benoit.mic))
+  board.pass_time(15m)
+  board.report(:interpreter_on(ida.mic))
+  board.pass_time(15m)
+  expect board.seat(anne).prompt == :no_relief
+
+  board.report(:interpreter_off(benoit.mic))
+  expect board.seat(anne).prompt == :hand_over_to(into_french.mic)
+}
+
 test "serving a language comes before relieving a tired interpreter" {
   var board = meeting([anne], resting: [tina])
   board.speak(:english)

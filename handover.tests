@@ -1,0 +1,159 @@
+// Obeys the prompts of generated meetings, in every order, and looks at what follows.
+
+import random
+import ./cast { between, set_of }
+import ./language { Interpreter, Language, Mic }
+import ./model { Model, rest, score, turn, working }
+import ./plan { Plan }
+import ./room { Declaration, Event }
+import ./switchboard { Settings, Switchboard }
+
+// The switchboard and the model, kept in step.
+type Meeting { board: Switchboard, model: Model }
+
+fn Meeting.report(edit self, event: Event) {
+  expect @model.apply(event)
+  @board.report(event)
+}
+
+fn Meeting.after(self, event: Event) -> Meeting {
+  var next = copy self
+  next.report(event)
+  next
+}
+
+fn Meeting.wait(edit self, minutes: Size) {
+  @model.minutes.grow_by(minutes, working(@board.plan()))
+  @board.pass_time(minutes * 1m)
+}
+
+fn Meeting.is_on(self, mic: Mic) -> Bool { @model.switched_on.has(mic) }
+
+// Returns the buttons that the plan asks people to press now.
+fn Meeting.requests(self, plan: Plan) -> List<Event> {
+  var requests = List<Event>()
+  for seat in plan.seats {
+    match seat.prompt {
+      :go_on_air | :take_over_from(_) if not @is_on(seat.mic) =>
+        requests.push(:interpreter_on(seat.mic))
+      :hand_over_to(partner) if @is_on(partner) => requests.push(:interpreter_off(seat.mic))
+      else => {}
+    }
+  }
+
+  requests
+}
+
+// Whether no listener has lost their channel, and nobody tired has been put to work.
+fn Meeting.is_harmless(self, before: Plan, after: Plan) -> Bool {
+  Language.all.all(language => {
+    before.channels[Int(language)] is :unserved(_)
+      or after.channels[Int(language)] is not :unserved(_)
+  }) and working(after).all(mic => working(before).has(mic) or not @model.is_tired(mic))
+}
+
+fn Meeting.obey_in_every_order(self) {
+  plan = @board.plan()
+  @model.check_sound(plan)
+  @model.check_prompts(plan)
+  @check_no_swap_is_missed(plan)
+  @check_swapping_at_once(plan)
+
+  requests = @requests(plan)
+  if requests.is_empty() { @check_all_are_relieved(plan) }
+
+  for request in requests {
+    next = @after(request)
+    following = next.board.plan()
+    if request is :interpreter_off(_) { expect @is_harmless(plan, following) }
+
+    // Relief that was promised is only withdrawn for the sake of rules 3 and 5.
+    if score(following) <= score(plan) and not next.has_tired_spare(following) {
+      expect unrelieved(following) <= unrelieved(plan)
+    }
+
+    next.obey_in_every_order()
+  }
+}
+
+fn unrelieved(plan: Plan) -> Int { plan.seats.count(seat => seat.prompt is :no_relief) }
+
+// Whether someone tired is on air with no job. Rule 3 may give them a channel ahead of a relay.
+fn Meeting.has_tired_spare(self, plan: Plan) -> Bool {
+  plan.seats.any(seat => seat.job is none and @is_on(seat.mic) and @model.is_tired(seat.mic))
+}
+
+// Unless a swap is under way, nobody is told that there's no relief when a swap would do no harm.
+fn Meeting.check_no_swap_is_missed(self, plan: Plan) {
+  if plan.seats.any(seat => seat.prompt is :hand_over_to(_)) { return }
+
+  free = plan.seats.filter(seat => seat.prompt is :nothing and not @model.is_tired(seat.mic))
+  for tired in plan.seats.filter(seat => seat.prompt is :no_relief) {
+    for partner in free {
+      swapped = @after(:interpreter_on(partner.mic)).after(:interpreter_off(tired.mic))
+      expect not @is_harmless(plan, swapped.board.plan())
+    }
+  }
+}
+
+// Both booths may swap at the same moment, before either has seen a new plan.
+fn Meeting.check_swapping_at_once(self, plan: Plan) {
+  leaving = plan.seats.filter(seat => seat.prompt is :hand_over_to(_)).map(seat => seat.mic)
+  coming = plan.seats.filter(seat => seat.prompt is :take_over_from(_)).map(seat => seat.mic)
+  staying = @model.switched_on.keys().filter(mic => not leaving.has(mic))
+  expect @model.best(staying + coming).0 >= score(plan).0
+}
+
+// Once every prompt has been obeyed, the meeting can't do without anyone tired who's still at work.
+fn Meeting.check_all_are_relieved(self, plan: Plan) {
+  if @has_tired_spare(plan) { return }
+
+  fresh = @model.present.keys().filter(mic => not @model.is_tired(mic))
+  for tired in working(plan).filter(mic => @model.is_tired(mic)) {
+    others = fresh + working(plan).filter(mic => mic != tired)
+    expect @model.best(others).0 < score(plan).0
+  }
+}
+
+// Half of the interpreters work both ways between their languages, and the rest have any mix.
+fn draw_interpreter(edit rng: random.Rng, mic: Mic) -> Interpreter {
+  from = rng.below(3)
+  into = (from + 1 + rng.below(2)) % 3
+  understands = draw_languages(edit rng, Language.all[from])
+  speaks = draw_languages(edit rng, Language.all[into])
+  if rng.below(2) == 0 { return between(mic, understands + speaks) }
+  Interpreter { mic, understands: set_of(understands), speaks: set_of(speaks) }
+}
+
+fn draw_languages(edit rng: random.Rng, needed: Language) -> List<Language> {
+  var languages: List<Language> = [needed]
+  if rng.below(3) == 0 { languages.push(Language.all[rng.below(3)]) }
+  languages
+}
+
+test "obeying the prompts relieves the tired, and harms nobody" (seed: u32) {
+  var rng = random.new(seed)
+  has_indigenous_channel = rng.below(4) > 0
+  var meeting = Meeting {
+    board: Switchboard(Settings { has_indigenous_channel, turn: turn * 1m, rest: rest * 1m }),
+    model: Model {
+      languages: Language.all.filter(each => each != :indigenous or has_indigenous_channel),
+    },
+  }
+
+  mics = List.filled_by(3 + rng.below(4), i => Mic(11 + i))
+  for mic in mics { meeting.report(:joined(draw_interpreter(edit rng, mic))) }
+  meeting.report(:speaker_on(1))
+
+  for step in 0..60 {
+    mic = mics[rng.below(mics.size)]
+    match if step == 0 { 0 } else { rng.below(8) } {
+      0 => meeting.report(:declared(Declaration { mic: 1, language: Language.all[rng.below(3)] }))
+      1 | 2 => meeting.report(:interpreter_on(mic))
+      3 | 4 => meeting.report(:interpreter_off(mic))
+      else => meeting.wait(1 + rng.below(turn))
+    }
+
+    meeting.obey_in_every_order()
+  }
+}

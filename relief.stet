@@ -1,0 +1,110 @@
+// Finds someone to relieve each tired interpreter who's at work.
+
+import ./fatigue { Fatigue }
+import ./language { Interpreter, Language, Languages, Mic }
+import ./routing { Route, route_into, route_of }
+
+// The tired interpreter should switch off once the partner is on.
+pub data Swap { tired: Mic, partner: Interpreter }
+
+// All that routing depends on, so that a swap can be tried out before anyone is asked to make it.
+pub data Booths {
+  offered: Languages,
+  spoken: Language,
+  on_air: [Interpreter],
+  routes: [Route],
+  fatigue: read Fatigue,
+}
+
+// Pairs the tired with some of the `willing`, who are listed in the order to ask them.
+pub fn Booths.swaps(self, willing: [Interpreter]) -> List<Swap> {
+  spare = willing.filter(each => route_of(@routes, each.mic) is none)
+
+  // Whoever has fewer partners chooses first, so as not to lose their only one to someone who had a
+  // choice. After that, it's whoever has worked longer. The channel settles a tie, since the
+  // routes' own order can change in the middle of a swap.
+  tired = @routes
+    .filter(route => @fatigue.is_tired(route.mic))
+    .sorted_by(
+      route => (partners(route, spare).size, -@fatigue.worked(route.mic), Int(route.job.into))
+    )
+
+  var swaps = List<Swap>()
+  for route in tired {
+    if @best_partner(route, unasked(spare, swaps)) is some(partner) {
+      swaps.push(Swap { tired: route.mic, partner })
+    }
+  }
+
+  for route in tired {
+    if swaps.any(swap => swap.tired == route.mic) { continue }
+    if @stand_in(route, unasked(willing, swaps), swaps) is some(partner) {
+      swaps.push(Swap { tired: route.mic, partner })
+    }
+  }
+
+  swaps
+}
+
+fn unasked(people: [Interpreter], swaps: [Swap]) -> List<Interpreter> {
+  people.filter(each => swaps.all(swap => swap.partner.mic != each.mic))
+}
+
+fn partners(route: Route, spare: [Interpreter]) -> List<Interpreter> {
+  spare.filter(each => each.can_work(route.job.from, route.job.into))
+}
+
+// A partner who's on air already comes first, since routing will give them the channel. Next is one
+// who can also work the other way when the language changes. Ties go to the front of `spare`.
+fn Booths.best_partner(self, route: Route, spare: [Interpreter]) -> Interpreter? {
+  partners(route, spare).min_by(each => {
+    if @on_air.has(each) {
+      0
+    } else if each.can_work(route.job.into, route.job.from) {
+      1
+    } else {
+      2
+    }
+  })
+}
+
+// When no partner is spare, the channel might still be kept by a relay, or by moving the other
+// channel's interpreter. Returns who would get it, or else who has to switch on first.
+fn Booths.stand_in(self, route: Route, free: [Interpreter], agreed: [Swap]) -> Interpreter? {
+  leaving = agreed.map(swap => swap.tired) + [route.mic]
+  staying = (@on_air + agreed.map(swap => swap.partner)).filter(each => {
+    not leaving.has(each.mic) and not @is_resting(each.mic)
+  })
+
+  with_help = routing.choose(@offered, @spoken, staying + free, @routes)
+  if with_help.size < @routes.size { return none }
+
+  as_they_are = routing.choose(@offered, @spoken, staying, @routes)
+  for proposed in as_they_are.sorted_by(each => each.job.into != route.job.into) + with_help {
+    partner = free.first_where(each => each.mic == proposed.mic) else continue
+
+    // The other booth may swap first, or may not swap at all.
+    swap = Swap { tired: route.mic, partner }
+    if @is_harmless([swap]) and @is_harmless(agreed + [swap]) { return partner }
+  }
+
+  none
+}
+
+// Whether these swaps would keep every served channel going, and put nobody tired to work.
+fn Booths.is_harmless(self, swaps: [Swap]) -> Bool {
+  var on_air = copy @on_air, routes = copy @routes
+  for swap in swaps {
+    on_air.push_unique(swap.partner)
+    routes = routing.reroute(@offered, @spoken, on_air, routes, @fatigue)
+    on_air.retain(each => each.mic != swap.tired)
+    routes = routing.reroute(@offered, @spoken, on_air, routes, @fatigue)
+  }
+
+  @routes.all(route => route_into(routes, route.job.into) is not none)
+    and routes.all(route => not @is_resting(route.mic))
+}
+
+fn Booths.is_resting(self, mic: Mic) -> Bool {
+  route_of(@routes, mic) is none and @fatigue.is_tired(mic)
+}
