@@ -32,7 +32,7 @@ pub type Refusal =
 pub type Room {
   // The floor microphones that are on, in the order they were switched on.
   pub readonly speakers: List<Mic> = [],
-  declared: Map<Mic, Language> = Map(),
+  pub readonly declared: Map<Mic, Language> = Map(),
   // The language being interpreted. It outlasts its speaker, since interpreters run some seconds
   // behind and have a sentence to finish.
   pub readonly spoken: Language? = none,

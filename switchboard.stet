@@ -4,6 +4,7 @@
 // A panic would take the audio daemon down with it.
 must not panic
 
+import ./event_rules
 import ./fatigue { Fatigue }
 import ./language { Language, Languages, Mic }
 import ./plan { Plan }
@@ -36,6 +37,7 @@ pub type Switchboard { offered: Languages, room: Room, routes: List<Route>, fati
 // Begins a meeting in an empty room.
 export fn Switchboard.new(settings: Settings) -> Switchboard fails BadTime {
   claim fails == (settings.turn <= 0s or settings.rest <= 0s)
+  claim if succeeds { event_rules.is_empty(result.room) }
   claim if succeeds {
     every language in Language.all {
       result.offered.has(language) == (language != :indigenous or settings.has_indigenous_channel)
@@ -51,7 +53,18 @@ export fn Switchboard.new(settings: Settings) -> Switchboard fails BadTime {
 
 // Records something that happened in the room. Ask for a new plan afterward.
 export fn Switchboard.report(edit self, event: Event) fails Refusal {
+  claim if event_rules.refusal(old @room, event) is some(reason) { fails reason } else { succeeds }
   claim if fails { identical(self, old self) }
+  claim if succeeds {
+    event_rules.follows_speakers(old @room, event, @room)
+      and event_rules.follows_declarations(old @room, event, @room)
+      and event_rules.follows_language(old @room, @room)
+      and event_rules.follows_seats(old @room, event, @room)
+      and event_rules.follows_on_air(old @room, event, @room)
+  }
+
+  // No event changes the meeting's channels, or how tired anyone is.
+  claim identical(self, Switchboard { ..old self, room: @room, routes: @routes })
 
   @room.apply(event)
   @routes = match @room.spoken {
