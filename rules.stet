@@ -126,3 +126,14 @@ pub spec fn pauses_when_needed(plan: Plan, offered: Languages, room: Room) -> Bo
       and (plan.floor is not none or (room.spoken is some(spoken) and spoken != language))
   }
 }
+
+spec fn feeds_a_channel(plan: Plan, mic: Mic) -> Bool {
+  any language in Language.all {
+    feed_of(plan, language) is :direct(source) | :relay(source) and source == mic
+  }
+}
+
+// Work is time on a channel while someone has the floor.
+pub spec fn is_at_work(plan: Plan, mic: Mic) -> Bool {
+  plan.floor is not none and feeds_a_channel(plan, mic)
+}

@@ -39,6 +39,12 @@ export fn Switchboard.new(settings: Settings) -> Switchboard fails BadTime {
   claim fails == (settings.turn <= 0s or settings.rest <= 0s)
   claim if succeeds { event_rules.is_empty(result.room) }
   claim if succeeds {
+    result.fatigue.turn == settings.turn
+      and result.fatigue.rest == settings.rest
+      and every mic: Mic { result.fatigue.worked(mic) == 0s }
+  }
+
+  claim if succeeds {
     every language in Language.all {
       result.offered.has(language) == (language != :indigenous or settings.has_indigenous_channel)
     }
@@ -78,6 +84,21 @@ export fn Switchboard.report(edit self, event: Event) fails Refusal {
 export fn Switchboard.pass_time(edit self, elapsed: Duration) fails BadTime {
   // Rule 6. Time alone takes nobody off their channel.
   claim identical(self, Switchboard { ..old self, fatigue: @fatigue })
+
+  claim fails == (elapsed < 0s)
+  claim if elapsed <= 0s { identical(self, old self) }
+  claim @fatigue.turn == old @fatigue.turn and @fatigue.rest == old @fatigue.rest
+  claim if elapsed > 0s {
+    every mic: Mic {
+      fatigue.counts_time(
+        mic,
+        rules.is_at_work((old self).plan(), mic),
+        elapsed,
+        old @fatigue,
+        @fatigue,
+      )
+    }
+  }
 
   if elapsed < 0s { fail :elapsed_negative }
 
