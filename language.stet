@@ -7,6 +7,9 @@ pub type Language = english | french | indigenous
 pub data Languages { english: Bool = false, french: Bool = false, indigenous: Bool = false }
 
 pub fn Languages.has(self, language: Language) -> Bool {
+  // The rules' claims call this too, so they wouldn't notice a slip here.
+  claim result == [@english, @french, @indigenous][Int(language)]
+
   match language {
     :english => @english
     :french => @french

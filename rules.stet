@@ -62,6 +62,37 @@ pub spec fn plays_only_live_mics(plan: Plan) -> Bool {
   }
 }
 
+// Rule 4. Whoever can follow the speaker hears the floor. Anyone else hears a direct channel that
+// they understand, or the floor if there's none.
+pub spec fn suits_each_headset(plan: Plan, room: Room) -> Bool {
+  every seat in plan.seats, who in room.interpreters {
+    if seat.mic == who.mic {
+      if room.spoken is some(spoken)
+          and not who.understands.has(spoken)
+          and any language in Language.all {
+            who.understands.has(language) and feed_of(plan, language) is :direct(_)
+          } {
+        any language in Language.all {
+          who.understands.has(language)
+            and feed_of(plan, language) is :direct(mic)
+            and seat.hears == mic
+        }
+      } else {
+        seat.hears == plan.floor
+      }
+    }
+  }
+}
+
+// Rule 4. Nobody is given a job whose listeners don't hear them.
+pub spec fn gives_only_real_jobs(plan: Plan) -> Bool {
+  every seat in plan.seats {
+    if seat.job is some(job) {
+      feed_of(plan, job.into) is :direct(mic) | :relay(mic) and mic == seat.mic
+    }
+  }
+}
+
 // Whether an interpreter is on air, has both languages, hears the source and is told the job.
 spec fn is_working(
   plan: Plan,

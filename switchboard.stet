@@ -113,6 +113,8 @@ export fn Switchboard.plan(self) -> Plan {
   claim rules.shows_the_room(result, @room)
   claim rules.has_no_feedback(result)
   claim rules.plays_only_live_mics(result)
+  claim rules.suits_each_headset(result, @room)
+  claim rules.gives_only_real_jobs(result)
   claim every language in Language.all { rules.is_truthful(result, language, @offered, @room) }
   claim if @room.spoken is some(spoken) { rules.prefers_direct(result, spoken, @room.on_air) }
   claim if @room.spoken is some(spoken) {
