@@ -26,7 +26,7 @@ pub spec fn refusal(room: Room, event: Event) -> Refusal? {
   }
 }
 
-spec fn is_seated(room: Room, mic: Mic) -> Bool {
+pub spec fn is_seated(room: Room, mic: Mic) -> Bool {
   any who in room.interpreters { who.mic == mic }
 }
 

@@ -1,7 +1,7 @@
 // The answer that the daemon gets: what everyone should hear.
 
 import ./language { Interpreter, Language, Languages, Mic }
-import ./prompts { Prompt }
+import ./prompts { Prompt, Prompts }
 import ./room { Room }
 import ./routing { Job, Route, route_into, route_of }
 
@@ -46,7 +46,7 @@ pub data Plan {
   should_pause: Bool,
 }
 
-pub fn draw_up(offered: Languages, room: Room, routes: [Route], prompts: Map<Mic, Prompt>) -> Plan {
+pub fn draw_up(offered: Languages, room: Room, routes: [Route], prompts: Prompts) -> Plan {
   channels = [
     feed(:english, offered, room, routes),
     feed(:french, offered, room, routes),
@@ -60,7 +60,7 @@ pub fn draw_up(offered: Languages, room: Room, routes: [Route], prompts: Map<Mic
       mic: interpreter.mic,
       hears: headset(interpreter, room, routes),
       job: route_of(routes, interpreter.mic)?.job,
-      prompt: prompts.get(interpreter.mic) else :nothing,
+      prompt: prompts.of(interpreter.mic),
     }),
     should_pause: channels.any(each => each is :unserved(:undeclared | :no_interpreter)),
   }

@@ -1,8 +1,9 @@
 // Works out what to ask of each interpreter. A prompt is only advice, and never changes a route.
 
+import ./event_rules { is_seated }
 import ./fatigue { Fatigue }
 import ./language { Language, Languages, Mic }
-import ./relief { Booths }
+import ./relief { Booths, Swap }
 import ./room { Room }
 import ./routing { Route, route_of }
 
@@ -18,16 +19,59 @@ pub type Prompt =
   // Switch on, to serve a language that's unserved or to replace a relay.
   | go_on_air
 
-// Returns the prompts of those who have one. Serving a language has the first call on a spare
-// interpreter, relieving a partner the second, and ending a relay the last.
-pub fn prompts(
-  offered: Languages,
-  room: Room,
-  routes: [Route],
-  fatigue: Fatigue,
-) -> Map<Mic, Prompt> {
-  var prompts = Map<Mic, Prompt>()
-  spoken = room.spoken else return prompts
+// Who is being asked for what.
+pub data Prompts {
+  // Those who are tired and have a job.
+  tired: List<Mic> = [],
+  swaps: List<Swap> = [],
+  // Those who are off air, and would serve a language or end a relay.
+  called: List<Mic> = [],
+}
+
+pub fn Prompts.of(self, mic: Mic) -> Prompt {
+  if @swaps.first_where(swap => swap.tired == mic) is some(swap) {
+    return :hand_over_to(swap.partner.mic)
+  }
+
+  if @swaps.first_where(swap => swap.partner.mic == mic) is some(swap) {
+    return :take_over_from(swap.tired)
+  }
+
+  if @tired.has(mic) { :no_relief } else if @called.has(mic) { :go_on_air } else { :nothing }
+}
+
+// Serving a language has the first call on a spare interpreter, relieving a partner the second, and
+// ending a relay the last.
+pub fn prompts(offered: Languages, room: Room, routes: [Route], fatigue: Fatigue) -> Prompts {
+  proved require routing.are_distinct(routes)
+  proved require every route in routes { room.spoken is not none and is_seated(room, route.mic) }
+
+  claim every mic: Mic {
+    (result.of(mic) is :hand_over_to(_) | :no_relief)
+      == (fatigue.is_tired(mic) and any route in routes { route.mic == mic })
+  }
+
+  claim every mic: Mic {
+    if result.of(mic) is :take_over_from(_) | :go_on_air { not fatigue.is_tired(mic) }
+  }
+
+  claim every a: Mic, b: Mic {
+    (result.of(a) == :hand_over_to(b)) == (result.of(b) == :take_over_from(a))
+  }
+
+  claim every mic: Mic {
+    if result.of(mic) is :hand_over_to(other) | :take_over_from(other) { is_seated(room, other) }
+  }
+
+  claim every route in routes, each in room.interpreters {
+    if result.of(route.mic) is :no_relief and each.can_work(route.job.from, route.job.into) {
+      route_of(routes, each.mic) is not none
+        or result.of(each.mic) is not :nothing
+        or fatigue.is_tired(each.mic)
+    }
+  }
+
+  spoken = room.spoken else return Prompts {}
 
   // Nobody who's tired is asked to start work.
   fresh_on_air = room.on_air.filter(each => not fatigue.is_tired(each.mic))
@@ -35,28 +79,34 @@ pub fn prompts(
     .filter(each => not room.on_air.has(each) and not fatigue.is_tired(each.mic))
     .sorted_by(each => fatigue.worked(each.mic))
 
+  prove every each in room.interpreters {
+    if not fatigue.is_tired(each.mic) { fresh_on_air.has(each) or fresh_off_air.has(each) }
+  }
+
   ideal = routing.choose(offered, spoken, room.on_air + fresh_off_air, routes)
-  needed = fresh_off_air.filter(each => route_of(ideal, each.mic) is not none)
-  if ideal.size > routes.size {
-    for each in needed { prompts[each.mic] = :go_on_air }
-  }
+  would_serve = ideal.size > routes.size
+  would_end_relay = count_direct(ideal, spoken) > count_direct(routes, spoken)
+  called = fresh_off_air
+    .filter(each => (would_serve or would_end_relay) and route_of(ideal, each.mic) is not none)
+    .map(each => each.mic)
 
-  for route in routes {
-    if fatigue.is_tired(route.mic) { prompts[route.mic] = :no_relief }
-  }
-
-  willing = (fresh_on_air + fresh_off_air).filter(each => not prompts.has(each.mic))
+  willing =
+    (fresh_on_air + fresh_off_air).filter(each => not (would_serve and called.has(each.mic)))
   booths = Booths { offered, spoken, on_air: room.on_air, routes, fatigue }
-  for swap in booths.swaps(willing) {
-    prompts[swap.tired] = :hand_over_to(swap.partner.mic)
-    prompts[swap.partner.mic] = :take_over_from(swap.tired)
+  tired = routes.map(route => route.mic).filter(mic => fatigue.is_tired(mic))
+  asked = Prompts { tired, swaps: booths.swaps(willing), called }
+
+  prove every swap in asked.swaps { asked.tired.has(swap.tired) and is_seated(room, swap.tired) }
+  prove every swap in asked.swaps {
+    is_seated(room, swap.partner.mic) and not fatigue.is_tired(swap.partner.mic)
   }
 
-  if count_direct(ideal, spoken) > count_direct(routes, spoken) {
-    for each in needed { _ = prompts.get_or_insert(each.mic, :go_on_air) }
+  prove every mic in asked.called { not fatigue.is_tired(mic) }
+  prove every each in room.interpreters {
+    fatigue.is_tired(each.mic) or asked.called.has(each.mic) or willing.has(each)
   }
 
-  prompts
+  asked
 }
 
 fn count_direct(routes: [Route], spoken: Language) -> Int {

@@ -16,8 +16,37 @@ pub data Booths {
   fatigue: read Fatigue,
 }
 
+// Whether someone is at work and tired.
+pub spec fn Booths.is_due(self, mic: Mic) -> Bool {
+  @fatigue.is_tired(mic) and any route in @routes { route.mic == mic }
+}
+
+// Whether nobody is in two swaps.
+pub spec fn are_separate(swaps: [Swap]) -> Bool {
+  every i, a in swaps, j, b in swaps {
+    if a.tired == b.tired or a.partner.mic == b.partner.mic { i == j }
+  }
+}
+
+// Whether a route's interpreter has a swap, or else all of their spare partners are in other swaps.
+pub spec fn Booths.is_seen_to(self, route: Route, willing: [Interpreter], swaps: [Swap]) -> Bool {
+  (any swap in swaps { swap.tired == route.mic }) or every each in willing {
+    if each.can_work(route.job.from, route.job.into) and route_of(@routes, each.mic) is none {
+      any swap in swaps { swap.partner.mic == each.mic }
+    }
+  }
+}
+
 // Pairs the tired with some of the `willing`, who are listed in the order to ask them.
 pub fn Booths.swaps(self, willing: [Interpreter]) -> List<Swap> {
+  proved require routing.are_distinct(@routes)
+
+  claim every swap in result { @is_due(swap.tired) and willing.has(swap.partner) }
+  claim are_separate(result)
+  claim every route in @routes {
+    if @fatigue.is_tired(route.mic) { @is_seen_to(route, willing, result) }
+  }
+
   spare = willing.filter(each => route_of(@routes, each.mic) is none)
 
   // Whoever has fewer partners chooses first, so as not to lose their only one to someone who had a
@@ -30,13 +59,29 @@ pub fn Booths.swaps(self, willing: [Interpreter]) -> List<Swap> {
     )
 
   var swaps = List<Swap>()
-  for route in tired {
+  prove every i, a in tired, j, b in tired {
+    if a.mic == b.mic { i == j }
+  }
+
+  for at, route in tired {
+    invariant every swap in swaps { @is_due(swap.tired) and willing.has(swap.partner) }
+    invariant every swap in swaps {
+      any done in tired[..at] { done.mic == swap.tired }
+    }
+
+    invariant are_separate(swaps)
+    invariant every done in tired[..at] { @is_seen_to(done, willing, swaps) }
+
     if @best_partner(route, unasked(spare, swaps)) is some(partner) {
       swaps.push(Swap { tired: route.mic, partner })
     }
   }
 
   for route in tired {
+    invariant every swap in swaps { @is_due(swap.tired) and willing.has(swap.partner) }
+    invariant are_separate(swaps)
+    invariant every each in tired { @is_seen_to(each, willing, swaps) }
+
     if swaps.any(swap => swap.tired == route.mic) { continue }
     if @stand_in(route, unasked(willing, swaps), swaps) is some(partner) {
       swaps.push(Swap { tired: route.mic, partner })
@@ -57,6 +102,11 @@ fn partners(route: Route, spare: [Interpreter]) -> List<Interpreter> {
 // A partner who's on air already comes first, since routing will give them the channel. Next is one
 // who can also work the other way when the language changes. Ties go to the front of `spare`.
 fn Booths.best_partner(self, route: Route, spare: [Interpreter]) -> Interpreter? {
+  claim match result {
+    some(partner) => spare.has(partner)
+    none => every each in spare { not each.can_work(route.job.from, route.job.into) }
+  }
+
   partners(route, spare).min_by(each => {
     if @on_air.has(each) {
       0
@@ -71,6 +121,8 @@ fn Booths.best_partner(self, route: Route, spare: [Interpreter]) -> Interpreter?
 // When no partner is spare, the channel might still be kept by a relay, or by moving the other
 // channel's interpreter. Returns who would get it, or else who has to switch on first.
 fn Booths.stand_in(self, route: Route, free: [Interpreter], agreed: [Swap]) -> Interpreter? {
+  claim if result is some(partner) { free.has(partner) }
+
   leaving = agreed.map(swap => swap.tired) + [route.mic]
   staying = (@on_air + agreed.map(swap => swap.partner)).filter(each => {
     not leaving.has(each.mic) and not @is_resting(each.mic)

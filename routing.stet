@@ -21,6 +21,13 @@ pub fn route_of(routes: [Route], mic: Mic) -> Route? {
   routes.first_where(route => route.mic == mic)
 }
 
+// Whether no interpreter has two routes.
+pub spec fn are_distinct(routes: [Route]) -> Bool {
+  every i, a in routes, j, b in routes {
+    if a.mic == b.mic { i == j }
+  }
+}
+
 // Whether the team can really work these routes: each has its own interpreter and channel, and
 // comes from the speaker or from a direct route.
 pub spec fn is_workable(

@@ -1,6 +1,8 @@
 // The rules in NOTES.md, as statements about a plan. They only look at what the daemon reported and
 // what it gets back, and use none of the code that makes a plan.
 
+import ./event_rules { is_seated }
+import ./fatigue { Fatigue }
 import ./language { Interpreter, Language, Languages, Mic }
 import ./plan { Feed, Plan }
 import ./room { Room }
@@ -167,4 +169,45 @@ spec fn feeds_a_channel(plan: Plan, mic: Mic) -> Bool {
 // Work is time on a channel while someone has the floor.
 pub spec fn is_at_work(plan: Plan, mic: Mic) -> Bool {
   plan.floor is not none and feeds_a_channel(plan, mic)
+}
+
+spec fn has_worked_a_turn(fatigue: Fatigue, mic: Mic) -> Bool {
+  fatigue.worked(mic) >= fatigue.turn
+}
+
+// Rule 6. Those who are prompted as tired are exactly those who have a job and have worked a turn.
+pub spec fn prompts_the_tired(plan: Plan, fatigue: Fatigue) -> Bool {
+  every seat in plan.seats {
+    (seat.prompt is :hand_over_to(_) | :no_relief)
+      == (seat.job is not none and has_worked_a_turn(fatigue, seat.mic))
+  }
+}
+
+// Nobody who's tired is asked to start work.
+pub spec fn asks_only_the_fresh(plan: Plan, fatigue: Fatigue) -> Bool {
+  every seat in plan.seats {
+    if seat.prompt is :take_over_from(_) | :go_on_air { not has_worked_a_turn(fatigue, seat.mic) }
+  }
+}
+
+// A swap is put to both partners, and each is told the other's microphone.
+pub spec fn pairs_up_swaps(plan: Plan, room: Room) -> Bool {
+  every seat in plan.seats {
+    (if seat.prompt is :hand_over_to(mic) | :take_over_from(mic) { is_seated(room, mic) })
+      and every other in plan.seats {
+        (seat.prompt == :hand_over_to(other.mic)) == (other.prompt == :take_over_from(seat.mic))
+      }
+  }
+}
+
+// Rule 6. Nobody goes without relief while a fresh partner has no job and no prompt.
+pub spec fn leaves_no_partner_idle(plan: Plan, room: Room, fatigue: Fatigue) -> Bool {
+  every seat in plan.seats, other in plan.seats, who in room.interpreters {
+    if seat.prompt is :no_relief
+        and seat.job is some(job)
+        and who.mic == other.mic
+        and is_able(who, job.from, job.into) {
+      other.job is not none or other.prompt is not :nothing or has_worked_a_turn(fatigue, who.mic)
+    }
+  }
 }

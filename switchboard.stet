@@ -123,5 +123,10 @@ export fn Switchboard.plan(self) -> Plan {
 
   claim rules.pauses_when_needed(result, @offered, @room)
 
+  claim rules.prompts_the_tired(result, @fatigue)
+  claim rules.asks_only_the_fresh(result, @fatigue)
+  claim rules.pairs_up_swaps(result, @room)
+  claim rules.leaves_no_partner_idle(result, @room, @fatigue)
+
   plan.draw_up(@offered, @room, @routes, prompts(@offered, @room, @routes, @fatigue))
 }
