@@ -91,6 +91,23 @@ pub fn reroute(
   choose(channels, spoken, team, previous)
 }
 
+// Rule 6. How tired someone at work is makes no difference to the next routes.
+pub proof fn tiredness_cuts_nobody_off(
+  channels: Languages,
+  spoken: Language,
+  on_air: [Interpreter],
+  previous: [Route],
+  a: Fatigue,
+  b: Fatigue,
+) {
+  require every each in on_air {
+    route_of(previous, each.mic) is not none or a.is_tired(each.mic) == b.is_tired(each.mic)
+  }
+
+  claim reroute(channels, spoken, on_air, previous, a)
+    == reroute(channels, spoken, on_air, previous, b)
+}
+
 // Returns the routes that serve the most channels, with the fewest relays. Among equally good ones,
 // it keeps people where `previous` had them, and otherwise prefers the front of `team`.
 pub fn choose(

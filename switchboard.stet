@@ -69,6 +69,11 @@ export fn Switchboard.report(edit self, event: Event) fails Refusal {
       and event_rules.follows_on_air(old @room, event, @room)
   }
 
+  // This is what routing.tiredness_cuts_nobody_off is about, and how swaps are tried out.
+  claim if succeeds and @room.spoken is some(spoken) {
+    @routes == routing.reroute(@offered, spoken, @room.on_air, old @routes, @fatigue)
+  }
+
   // No event changes the meeting's channels, or how tired anyone is.
   claim identical(self, Switchboard { ..old self, room: @room, routes: @routes })
 
