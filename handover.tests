@@ -65,7 +65,10 @@ fn Meeting.obey_in_every_order(self) {
   for request in requests {
     next = @after(request)
     following = next.board.plan()
-    if request is :interpreter_off(_) { expect @is_harmless(plan, following) }
+    if request is :interpreter_off(tired) {
+      expect @is_harmless(plan, following)
+      @check_who_takes_over(tired, plan, following)
+    }
 
     // Relief that was promised is only withdrawn for the sake of rules 3 and 5.
     if score(following) <= score(plan) and not next.has_tired_spare(following) {
@@ -74,6 +77,17 @@ fn Meeting.obey_in_every_order(self) {
 
     next.obey_in_every_order()
   }
+}
+
+// Unless both booths are swapping, the channel goes to the partner who was named, or else to the
+// other tired interpreter, whose channel the partner takes.
+fn Meeting.check_who_takes_over(self, tired: Mic, before: Plan, after: Plan) {
+  [partner] = before.seats.filter(seat => seat.prompt is :take_over_from(_)) else return
+
+  channel = before.seats.first_where(seat => seat.mic == tired)?.job?.into
+  heir = after.seats.first_where(seat => seat.job?.into == channel) else panic("it's served")
+  expect heir.mic == partner.mic or @model.is_tired(heir.mic)
+  expect working(after).has(partner.mic)
 }
 
 fn unrelieved(plan: Plan) -> Int { plan.seats.count(seat => seat.prompt is :no_relief) }

@@ -266,6 +266,12 @@ test "one resting interpreter is called on air for each channel that needs one" 
   expect board.prompts().all(prompt => prompt == :nothing)
 }
 
+test "nobody is called on air for a job that someone on air is waiting to do" {
+  var board = meeting([anne], resting: [benoit, ida])
+  board.speak(:indigenous)
+  expect board.prompts() == [:nothing, :nothing, :go_on_air]
+}
+
 test "a resting interpreter is called on air to replace a relay, and only then" {
   var board = meeting([anne, ida], resting: [tina])
   board.speak(:english)
@@ -364,6 +370,15 @@ test "one booth's swap never counts on an interpreter who is leaving the other" 
   board.pass_time(30m)
   expect board.prompts()
     == [:no_relief, :hand_over_to(ida.mic), :take_over_from(tina.mic), :nothing]
+}
+
+test "one booth's swap may count on the partner who is coming to the other" {
+  into_french = one_way(40, :indigenous, :french)
+  var board = meeting([anne, tina], resting: [ida, into_french])
+  board.speak(:english)
+  board.pass_time(30m)
+  expect board.seat(tina).prompt == :hand_over_to(ida.mic)
+  expect board.seat(anne).prompt == :hand_over_to(into_french.mic)
 }
 
 test "nobody is told to hand over to a relay if someone tired would get the channel directly" {
