@@ -1,6 +1,7 @@
 # Notes
 
 ## Open questions
+- **May a relay go through a language that has no channel?** We take it that it may not, so that every job feeds a channel. In a meeting with two channels, English isn't carried into French by way of the Indigenous language, even if two interpreters on air could do that. The chair is asked to pause.
 - **When is a direct interpretation "available"?** We take it to mean that the interpreter's microphone is on, and that they aren't the only one who can feed the other channel. One person can't speak two languages at once, so if only they understand the speaker, one channel is direct and the other is relayed from it.
 - **Who has the floor when several microphones are on?** A channel has one source, so we take the latest to be switched on. That lets the chair interrupt, and a forgotten microphone blocks nobody.
 - **When is an interpreter tired?** The spec gives no figure, so the daemon sets the length of a turn and of a rest.

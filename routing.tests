@@ -24,6 +24,11 @@ test "a language can be interpreted without having a channel of its own" {
     == [works(ida, :indigenous, :english), works(anne, :english, :french)]
 }
 
+test "a relay doesn't go through a language that has no channel" {
+  no_english = between(40, [:french, :indigenous])
+  expect choose(bilingual, :english, [ida, no_english], []) == []
+}
+
 test "a direct interpreter replaces a relay, even if someone has to change channel" {
   relayed = [works(tina, :indigenous, :english), works(anne, :english, :french)]
   expect choose(trilingual, :indigenous, [tina, anne], []) == relayed
