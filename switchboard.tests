@@ -68,6 +68,18 @@ test "a spare interpreter who understands the speaker hears the speaker, on air 
   expect board.plan().seats.all(seat => seat.hears == speaker)
 }
 
+test "a spare interpreter who understands two direct channels goes on hearing the first" {
+  into_french = one_way(40, :indigenous, :french)
+  var board = meeting([into_french], resting: [ida, benoit])
+  board.speak(:indigenous)
+  expect board.seat(benoit).hears == into_french.mic
+
+  for _ in 0..2 {
+    board.report(:interpreter_on(ida.mic))
+    expect board.seat(benoit).hears == ida.mic
+  }
+}
+
 test "a relay ends when a direct interpreter goes on air, and not when they only sit down" {
   var board = meeting([anne, ida], resting: [tina])
   board.speak(:indigenous)
