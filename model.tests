@@ -181,6 +181,15 @@ fn Model.check_nobody_is_moved(self, before: Plan, plan: Plan) {
   }
 }
 
+// A headset only changes when the sound in the room does.
+fn check_headsets_are_steady(before: Plan, plan: Plan) {
+  if plan.floor != before.floor or plan.channels != before.channels { return }
+
+  for seat in plan.seats {
+    expect before.seats.all(earlier => earlier.mic != seat.mic or earlier.hears == seat.hears)
+  }
+}
+
 // Events that add people and switch them on are the commoner, so that the booths are often busy.
 fn draw_event(edit rng: random.Rng) -> Event {
   who = people[rng.below(people.size)]
@@ -220,6 +229,13 @@ test "the switchboard agrees with the model" (seed: u32, has_indigenous_channel:
     }
 
     if model.spoken == spoken_before { model.check_nobody_is_moved(before, plan) }
+
+    check_headsets_are_steady(before, plan)
+
+    // Reporting something twice changes nothing, whether or not it's refused.
+    var repeated = copy board
+    repeated.report(event) catch _ {}
+    expect repeated.plan() == plan
 
     minutes = rng.below(3)
     board.pass_time(minutes * 1m)
