@@ -86,9 +86,11 @@ fn headset(interpreter: Interpreter, room: Room, routes: [Route]) -> Mic? {
   spoken = room.spoken else return room.floor()
   if interpreter.understands.has(spoken) { return room.floor() }
 
-  source = routes.first_where(route => {
-    route.job.from == spoken and interpreter.understands.has(route.job.into)
-  })
+  // The channels' order settles a choice, since the routes' own order can change with any event.
+  for language in Language.all {
+    route = route_into(routes, language) else continue
+    if route.job.from == spoken and interpreter.understands.has(language) { return route.mic }
+  }
 
-  source?.mic else room.floor()
+  room.floor()
 }
