@@ -128,6 +128,33 @@ test "a speaker who hasn't declared a language is heard only in the booths" {
   expect board.plan().should_pause and board.seat(anne).hears == 2
 }
 
+test "a tired interpreter isn't cut off by a speaker who declares their language late" {
+  var board = meeting([anne, benoit])
+  board.speak(:english)
+  board.pass_time(30m)
+  board.report(:speaker_on(2))
+  board.report(:declared(Declaration { mic: 2, language: :english }))
+  expect board.feed(:french) == :direct(anne.mic)
+  expect board.prompts() == [:hand_over_to(benoit.mic), :take_over_from(anne.mic)]
+}
+
+test "interpreters don't trade channels when an undeclared microphone is pressed by mistake" {
+  var board = meeting([anne, tina, ulaayu])
+  board.speak(:english)
+  board.report(:interpreter_off(anne.mic))
+  board.report(:speaker_on(2))
+  board.report(:speaker_off(2))
+  expect board.plan().channels == [:floor(speaker), :direct(ulaayu.mic), :direct(tina.mic)]
+}
+
+test "an undeclared microphone doesn't end a pause, or the call for an interpreter" {
+  var board = meeting([anne], resting: [ida])
+  board.speak(:indigenous)
+  for event in [Event.speaker_off(speaker), :speaker_on(2), :speaker_off(2)] { board.report(event) }
+  expect board.plan().should_pause
+  expect board.prompts() == [:nothing, :go_on_air]
+}
+
 test "lengths of time are checked" {
   expect Switchboard(Settings { ..usual, turn: each(0s, -1m) }) fails :turn_not_positive
   expect Switchboard(Settings { ..usual, rest: each(0s, -1m) }) fails :rest_not_positive
