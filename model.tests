@@ -243,3 +243,25 @@ test "the switchboard agrees with the model" (seed: u32, has_indigenous_channel:
     model.check_prompts(board.plan())
   }
 }
+
+test "an undeclared microphone leaves no trace" (seed: u32, has_indigenous_channel: Bool) {
+  var rng = random.new(seed)
+  var board = Switchboard(Settings { has_indigenous_channel, turn: turn * 1m, rest: rest * 1m })
+  var interrupted = copy board
+  stray: Mic = 99
+
+  // The two meetings have the same events, but in one, a stray microphone is on during some.
+  for _ in 0..150 {
+    event = draw_event(edit rng)
+    board.report(event) catch _ { continue }
+
+    if rng.below(2) == 0 { interrupted.report(:speaker_on(stray)) }
+    interrupted.report(event)
+    interrupted.report(:speaker_off(stray))
+    expect interrupted.plan() == board.plan()
+
+    elapsed = rng.below(3) * 1m
+    board.pass_time(elapsed)
+    interrupted.pass_time(elapsed)
+  }
+}
