@@ -21,6 +21,7 @@ The floor:
 - If there's none, the interpreters keep their channels so that they can finish, and the speaker's own channel is unserved. That alone doesn't ask for a pause, but a language that lost its interpreter goes on asking until it's covered or someone speaks a language that can be.
 - A change of language reroutes at once, without waiting for the interpreters to finish.
 - A microphone keeps its declared language. If it has none, every channel is unserved and the chair is asked to pause, since guessing could put the wrong language on a channel. Interpreters still hear the speaker.
+- An undeclared microphone only suspends the channels. Once it's off or has declared, the meeting goes on from the last declared language, with the interpreters in their places and any pause still asked for. The time in between isn't work.
 - The Indigenous language may be spoken and interpreted in a meeting that has no channel for it.
 - What an unserved channel plays is up to the daemon.
 

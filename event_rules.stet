@@ -40,6 +40,7 @@ pub spec fn is_empty(room: Room) -> Bool {
   room.speakers.is_empty()
     and room.declared.is_empty()
     and room.spoken is none
+    and room.last_spoken is none
     and room.interpreters.is_empty()
     and room.on_air.is_empty()
 }
@@ -64,11 +65,14 @@ pub spec fn follows_declarations(before: Room, event: Event, after: Room) -> Boo
   }
 }
 
-// The language is what the floor's microphone declared. In a silence, it stays as it was.
+// The language is what the floor's microphone declared. In a silence, it's the last one that had
+// the floor, and a microphone that declared none doesn't count.
 pub spec fn follows_language(before: Room, after: Room) -> Bool {
   match after.speakers.last() {
-    some(mic) => after.spoken == after.declared.get(mic)
-    none => after.spoken == before.spoken
+    some(mic) if after.declared.get(mic) is some(language) =>
+      after.spoken == language and after.last_spoken == language
+    some(_) => after.spoken is none and after.last_spoken == before.last_spoken
+    none => after.spoken == before.last_spoken and after.last_spoken == before.last_spoken
   }
 }
 

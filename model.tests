@@ -35,6 +35,8 @@ pub data Model {
   speakers: List<Mic> = [],
   declared: Map<Mic, Language> = Map(),
   spoken: Language? = none,
+  // Each declared language that has had the floor.
+  history: List<Language> = [],
   present: Map<Mic, Interpreter> = Map(),
   switched_on: Set<Mic> = Set(),
   // Who was interpreting in each minute so far.
@@ -61,7 +63,8 @@ pub fn Model.apply(edit self, event: Event) -> Bool {
     :interpreter_off(mic) => _ = @switched_on.swap_remove(mic)
   }
 
-  if @speakers.last() is some(mic) { @spoken = @declared.get(mic) }
+  @spoken = if @speakers.last() is some(mic) { @declared.get(mic) } else { @history.last() }
+  if @spoken is some(language) { @history.push(language) }
   true
 }
 

@@ -34,8 +34,10 @@ pub type Room {
   pub readonly speakers: List<Mic> = [],
   pub readonly declared: Map<Mic, Language> = Map(),
   // The language being interpreted. It outlasts its speaker, since interpreters run some seconds
-  // behind and have a sentence to finish.
+  // behind and have a sentence to finish. It's none while an undeclared microphone has the floor.
   pub readonly spoken: Language? = none,
+  // The last declared language to have had the floor.
+  pub readonly last_spoken: Language? = none,
   // Everyone who has joined, in the order they did.
   pub readonly interpreters: List<Interpreter> = [],
   // Those whose microphones are on, in the order they were switched on.
@@ -49,6 +51,7 @@ pub type Room {
   }
   claim every interpreter in @on_air { @interpreters.has(interpreter) }
   claim if @speakers.last() is some(mic) { @spoken == @declared.get(mic) }
+  claim if @spoken is not none or @speakers.is_empty() { @spoken == @last_spoken }
 
 pub fn Room.new() -> Room { Room {} }
 
@@ -101,7 +104,8 @@ pub fn Room.apply(edit self, event: Event) fails Refusal {
     }
   }
 
-  if @speakers.last() is some(mic) { @spoken = @declared.get(mic) }
+  @spoken = if @speakers.last() is some(mic) { @declared.get(mic) } else { @last_spoken }
+  @last_spoken = @spoken else @last_spoken
 }
 
 fn Room.interpreter_at(self, mic: Mic) -> Interpreter fails Refusal {

@@ -151,7 +151,7 @@ pub spec fn covers_all_it_can(
 }
 
 // Rule 5. While someone has the floor, the chair is asked to pause exactly when a listener is left
-// out. In a silence, it's when one would be if the last speaker went on.
+// out. In a silence, it's when one would be if the last declared language went on.
 pub spec fn pauses_when_needed(plan: Plan, offered: Languages, room: Room) -> Bool {
   plan.should_pause == any language in Language.all {
     offered.has(language)

@@ -25,8 +25,15 @@ pub data Settings {
 pub type BadTime = turn_not_positive | rest_not_positive | elapsed_negative
 
 // One meeting.
-pub type Switchboard { offered: Languages, room: Room, routes: List<Route>, fatigue: Fatigue }
-  claim match @room.spoken {
+pub type Switchboard {
+  offered: Languages,
+  room: Room,
+  // These are for the last declared language, so that an undeclared microphone costs nobody their
+  // place.
+  routes: List<Route>,
+  fatigue: Fatigue,
+}
+  claim match @room.last_spoken {
     some(spoken) => {
       routing.is_workable(@routes, @offered, spoken, @room.on_air)
         and routing.is_best(@routes, @offered, spoken, @room.on_air)
@@ -70,7 +77,7 @@ export fn Switchboard.report(edit self, event: Event) fails Refusal {
   }
 
   // This is what routing.tiredness_cuts_nobody_off is about, and how swaps are tried out.
-  claim if succeeds and @room.spoken is some(spoken) {
+  claim if succeeds and @room.last_spoken is some(spoken) {
     @routes == routing.reroute(@offered, spoken, @room.on_air, old @routes, @fatigue)
   }
 
@@ -78,9 +85,8 @@ export fn Switchboard.report(edit self, event: Event) fails Refusal {
   claim identical(self, Switchboard { ..old self, room: @room, routes: @routes })
 
   @room.apply(event)
-  @routes = match @room.spoken {
-    some(spoken) => routing.reroute(@offered, spoken, @room.on_air, @routes, @fatigue)
-    none => []
+  if @room.last_spoken is some(spoken) {
+    @routes = routing.reroute(@offered, spoken, @room.on_air, @routes, @fatigue)
   }
 }
 
@@ -108,7 +114,12 @@ export fn Switchboard.pass_time(edit self, elapsed: Duration) fails BadTime {
   if elapsed < 0s { fail :elapsed_negative }
 
   // Interpreters keep their channels through a silence, but it isn't work.
-  working: List<Mic> = if @room.floor() is none { [] } else { @routes.map(route => route.mic) }
+  working: List<Mic> = if @room.floor() is none {
+    []
+  } else {
+    @live_routes().map(route => route.mic)
+  }
+
   @fatigue.pass(elapsed, working)
 }
 
@@ -133,5 +144,11 @@ export fn Switchboard.plan(self) -> Plan {
   claim rules.pairs_up_swaps(result, @room)
   claim rules.leaves_no_partner_idle(result, @room, @fatigue)
 
-  plan.draw_up(@offered, @room, @routes, prompts(@offered, @room, @routes, @fatigue))
+  routes = @live_routes()
+  plan.draw_up(@offered, @room, routes, prompts(@offered, @room, routes, @fatigue))
+}
+
+// Nobody is on a channel while the speaker's language isn't known.
+fn Switchboard.live_routes(self) -> List<Route> {
+  if @room.spoken is none { [] } else { @routes }
 }
