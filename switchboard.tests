@@ -436,6 +436,23 @@ test "nobody is told to hand over to a relay if someone tired would get the chan
   expect board.seat(anne).prompt == :hand_over_to(into_french.mic)
 }
 
+test "someone tired who's on air doesn't hold up a relief that others can give directly" {
+  var board = meeting([benoit], [anne, tina, ida], Settings { ..usual, rest: 40m })
+  board.speak(:english)
+  board.pass_time(30m)
+  board.report(:interpreter_on(anne.mic))
+  board.report(:interpreter_off(benoit.mic))
+  board.report(:interpreter_on(benoit.mic))
+  board.pass_time(15m)
+  board.report(:interpreter_on(tina.mic))
+  board.report(:interpreter_on(ida.mic))
+  board.pass_time(15m)
+  expect board.seat(anne).prompt == :hand_over_to(tina.mic)
+
+  board.report(:interpreter_off(anne.mic))
+  expect board.plan().channels == [:floor(speaker), :direct(tina.mic), :direct(ida.mic)]
+}
+
 test "serving a language comes before relieving a tired interpreter" {
   var board = meeting([anne], resting: [tina])
   board.speak(:english)
