@@ -12,8 +12,10 @@ import ./switchboard { Settings, Switchboard }
 type Meeting { board: Switchboard, model: Model }
 
 fn Meeting.report(edit self, event: Event) {
+  before = @board.plan()
   expect @model.apply(event)
   @board.report(event)
+  @model.check_the_tired_are_spared(before, @board.plan())
 }
 
 fn Meeting.after(self, event: Event) -> Meeting {
@@ -97,6 +99,13 @@ fn Meeting.has_tired_spare(self, plan: Plan) -> Bool {
   plan.seats.any(seat => seat.job is none and @is_on(seat.mic) and @model.is_tired(seat.mic))
 }
 
+// Whether rule 3 would put someone tired to work, if one interpreter left the meeting to the
+// others.
+fn Meeting.needs_tired_spare(self, leaving: Mic, others: [Mic]) -> Bool {
+  staying = @model.switched_on.keys().filter(mic => mic != leaving)
+  @model.best(others) < @model.best(others + staying)
+}
+
 // Unless a swap is under way, nobody is told that there's no relief when a swap would do no harm.
 fn Meeting.check_no_swap_is_missed(self, plan: Plan) {
   if plan.seats.any(seat => seat.prompt is :hand_over_to(_)) { return }
@@ -120,12 +129,10 @@ fn Meeting.check_swapping_at_once(self, plan: Plan) {
 
 // Once every prompt has been obeyed, the meeting can't do without anyone tired who's still at work.
 fn Meeting.check_all_are_relieved(self, plan: Plan) {
-  if @has_tired_spare(plan) { return }
-
   fresh = @model.present.keys().filter(mic => not @model.is_tired(mic))
   for tired in working(plan).filter(mic => @model.is_tired(mic)) {
     others = fresh + working(plan).filter(mic => mic != tired)
-    expect @model.best(others).0 < score(plan).0
+    expect @model.best(others).0 < score(plan).0 or @needs_tired_spare(tired, others)
   }
 }
 

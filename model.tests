@@ -184,6 +184,17 @@ fn Model.check_nobody_is_moved(self, before: Plan, plan: Plan) {
   }
 }
 
+// Returns those on air who aren't tired, or who were at work already.
+fn Model.fit_to_work(self, before: Plan) -> List<Mic> {
+  @switched_on.keys().filter(mic => working(before).has(mic) or not @is_tired(mic))
+}
+
+// Someone who's tired is only put to work if that serves a channel or ends a relay.
+pub fn Model.check_the_tired_are_spared(self, before: Plan, plan: Plan) {
+  fit = @fit_to_work(before)
+  expect working(plan).all(mic => fit.has(mic)) or @best(fit) < score(plan)
+}
+
 // A headset only changes when the sound in the room does.
 fn check_headsets_are_steady(before: Plan, plan: Plan) {
   if plan.floor != before.floor or plan.channels != before.channels { return }
@@ -233,6 +244,7 @@ test "the switchboard agrees with the model" (seed: u32, has_indigenous_channel:
 
     if model.spoken == spoken_before { model.check_nobody_is_moved(before, plan) }
 
+    if spoken_before is not none { model.check_the_tired_are_spared(before, plan) }
     check_headsets_are_steady(before, plan)
 
     // Reporting something twice changes nothing, whether or not it's refused.
