@@ -28,8 +28,8 @@ The floor:
 Interpreters:
 - An interpreter can work from any language that they understand into any other that they speak. Anyone who can do the same job is a partner.
 - Switching on doesn't take a channel from a partner. The handover happens when the outgoing interpreter switches off. A lone interpreter who switches off loses coverage at once, so the daemon shouldn't report a cough button.
-- While the language stays the same, a direct interpreter is only moved off their channel if that serves another or ends a relay. A vacant channel goes to the free interpreter who has been on air longest, but one who stopped work and is still tired comes last.
-- If only one of two channels can be served directly, it's the one that gives more coverage, then the one whose interpreter can carry on, and then the first of English, French and the Indigenous language.
+- While the language stays the same, a direct interpreter is only moved off their channel if that serves another, ends a relay or spares someone who's tired. A vacant channel goes to the free interpreter who has been on air longest. One who stopped work and is still tired only gets a channel if the others would serve fewer or need a relay.
+- If only one of two channels can be served directly, it's the one that gives more coverage, then the one that needs nobody tired, then the one whose interpreter can carry on, and then the first of English, French and the Indigenous language.
 - An interpreter who doesn't understand the speaker hears a direct interpretation that they do understand, or else the floor. If there are two, it's the first in the order of the channels. That holds while they rest too.
 - A microphone can't be the floor's and an interpreter's at once. To change an interpreter's languages, they leave and join again.
 

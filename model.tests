@@ -172,7 +172,10 @@ pub fn Model.check_prompts(self, plan: Plan) {
 }
 
 // A direct interpreter who's still on air keeps their channel, unless moving them does some good.
+// Sparing someone who's tired counts.
 fn Model.check_nobody_is_moved(self, before: Plan, plan: Plan) {
+  fit = @fit_to_work(before)
+  team = if working(plan).all(mic => fit.has(mic)) { fit } else { @switched_on.keys() }
   for language in Language.all {
     :direct(mic) = before.channels[Int(language)] else continue
     who = @present.get(mic) else continue
@@ -180,7 +183,7 @@ fn Model.check_nobody_is_moved(self, before: Plan, plan: Plan) {
 
     var pinned = Model { ..self, minutes: [] }
     pinned.present[mic] = Interpreter { ..who, speaks: set_of([language]) }
-    expect pinned.best(@switched_on.keys()) < score(plan)
+    expect pinned.best(team) < score(plan)
   }
 }
 

@@ -5,7 +5,7 @@ import ./fatigue { Fatigue }
 import ./language { Language, Languages, Mic }
 import ./relief { Booths, Swap }
 import ./room { Room }
-import ./routing { Route, route_of }
+import ./routing { Route, count_direct, route_of }
 
 // What to show on an interpreter's console.
 pub type Prompt =
@@ -107,8 +107,4 @@ pub fn prompts(offered: Languages, room: Room, routes: [Route], fatigue: Fatigue
   }
 
   asked
-}
-
-fn count_direct(routes: [Route], spoken: Language) -> Int {
-  routes.count(route => route.job.from == spoken)
 }

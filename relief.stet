@@ -2,7 +2,7 @@
 
 import ./fatigue { Fatigue }
 import ./language { Interpreter, Language, Languages, Mic }
-import ./routing { Route, route_into, route_of }
+import ./routing { Route, is_resting, route_into, route_of }
 
 // The tired interpreter should switch off once the partner is on.
 pub data Swap { tired: Mic, partner: Interpreter }
@@ -125,7 +125,7 @@ fn Booths.stand_in(self, route: Route, free: [Interpreter], agreed: [Swap]) -> I
 
   leaving = agreed.map(swap => swap.tired) + [route.mic]
   staying = (@on_air + agreed.map(swap => swap.partner)).filter(each => {
-    not leaving.has(each.mic) and not @is_resting(each.mic)
+    not leaving.has(each.mic) and not is_resting(each.mic, @routes, @fatigue)
   })
 
   with_help = routing.choose(@offered, @spoken, staying + free, @routes)
@@ -154,9 +154,5 @@ fn Booths.is_harmless(self, swaps: [Swap]) -> Bool {
   }
 
   @routes.all(route => route_into(routes, route.job.into) is not none)
-    and routes.all(route => not @is_resting(route.mic))
-}
-
-fn Booths.is_resting(self, mic: Mic) -> Bool {
-  route_of(@routes, mic) is none and @fatigue.is_tired(mic)
+    and routes.all(route => not is_resting(route.mic, @routes, @fatigue))
 }

@@ -74,8 +74,8 @@ pub spec fn is_best(
 }
 
 // Returns the routes after something has changed in the room. Someone who's tired and has stopped
-// work is the last choice for a channel. Someone who's still at work keeps their place in line,
-// since nobody is cut off for being tired.
+// work only gets a channel if that serves a language or ends a relay. Someone who's still at work
+// keeps their place in line, since nobody is cut off for being tired.
 pub fn reroute(
   channels: Languages,
   spoken: Language,
@@ -86,9 +86,24 @@ pub fn reroute(
   claim is_workable(result, channels, spoken, on_air)
   claim is_best(result, channels, spoken, on_air)
 
-  team =
-    on_air.sorted_by(each => route_of(previous, each.mic) is none and fatigue.is_tired(each.mic))
-  choose(channels, spoken, team, previous)
+  fit = on_air.filter(each => not is_resting(each.mic, previous, fatigue))
+  resting = on_air.filter(each => is_resting(each.mic, previous, fatigue))
+  routes = choose(channels, spoken, fit, previous)
+  if resting.is_empty() { return routes }
+
+  with_help = choose(channels, spoken, fit + resting, previous)
+  would_serve = with_help.size > routes.size
+  would_end_relay = count_direct(with_help, spoken) > count_direct(routes, spoken)
+  if would_serve or would_end_relay { with_help } else { routes }
+}
+
+// Whether someone has stopped work, and is still tired.
+pub fn is_resting(mic: Mic, routes: [Route], fatigue: Fatigue) -> Bool {
+  route_of(routes, mic) is none and fatigue.is_tired(mic)
+}
+
+pub fn count_direct(routes: [Route], spoken: Language) -> Int {
+  routes.count(route => route.job.from == spoken)
 }
 
 // Rule 6. How tired someone at work is makes no difference to the next routes.
