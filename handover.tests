@@ -73,8 +73,9 @@ fn Meeting.obey_in_every_order(self) {
     }
 
     // Relief that was promised is only withdrawn for the sake of rules 3 and 5.
-    if score(following) <= score(plan) and not next.has_tired_spare(following) {
-      expect unrelieved(following) <= unrelieved(plan)
+    if score(following) <= score(plan) {
+      expect unrelieved(following).size <= unrelieved(plan).size
+        or unrelieved(following).any(mic => next.is_held_up(following, mic))
     }
 
     next.obey_in_every_order()
@@ -92,16 +93,19 @@ fn Meeting.check_who_takes_over(self, tired: Mic, before: Plan, after: Plan) {
   expect working(after).has(partner.mic)
 }
 
-fn unrelieved(plan: Plan) -> Int { plan.seats.count(seat => seat.prompt is :no_relief) }
-
-// Whether someone tired is on air with no job. Rule 3 may give them a channel ahead of a relay.
-fn Meeting.has_tired_spare(self, plan: Plan) -> Bool {
-  plan.seats.any(seat => seat.job is none and @is_on(seat.mic) and @model.is_tired(seat.mic))
+fn unrelieved(plan: Plan) -> List<Mic> {
+  plan.seats.filter(seat => seat.prompt is :no_relief).map(seat => seat.mic)
 }
 
-// Whether rule 3 would put someone tired to work, if one interpreter left the meeting to the
-// others.
-fn Meeting.needs_tired_spare(self, leaving: Mic, others: [Mic]) -> Bool {
+// Returns everyone who could carry on, or be asked to start, if this interpreter stopped.
+fn Meeting.others(self, plan: Plan, leaving: Mic) -> List<Mic> {
+  fresh = @model.present.keys().filter(mic => not @model.is_tired(mic))
+  fresh + working(plan).filter(mic => mic != leaving)
+}
+
+// Whether rule 3 would put someone tired to work, if this interpreter stopped.
+fn Meeting.is_held_up(self, plan: Plan, leaving: Mic) -> Bool {
+  others = @others(plan, leaving)
   staying = @model.switched_on.keys().filter(mic => mic != leaving)
   @model.best(others) < @model.best(others + staying)
 }
@@ -129,10 +133,8 @@ fn Meeting.check_swapping_at_once(self, plan: Plan) {
 
 // Once every prompt has been obeyed, the meeting can't do without anyone tired who's still at work.
 fn Meeting.check_all_are_relieved(self, plan: Plan) {
-  fresh = @model.present.keys().filter(mic => not @model.is_tired(mic))
   for tired in working(plan).filter(mic => @model.is_tired(mic)) {
-    others = fresh + working(plan).filter(mic => mic != tired)
-    expect @model.best(others).0 < score(plan).0 or @needs_tired_spare(tired, others)
+    expect @model.best(@others(plan, tired)).0 < score(plan).0 or @is_held_up(plan, tired)
   }
 }
 
