@@ -59,7 +59,7 @@ Of every plan's sound:
 
 Of every plan's prompts:
 - Everyone who has a job and has worked a turn is told to hand over, or that there's no relief. Nobody else is.
-- Nobody is told that there's no relief while a fresh partner has no job and no prompt.
+- If a tired interpreter has a fresh partner with no job, they're told to hand over to someone who can do their job. The only exception is when each such partner is asked to relieve the other booth, or is called on air during a pause.
 - A swap is put to both partners, and each is told the other's microphone.
 - Nobody who's tired is asked to start work.
 

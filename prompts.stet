@@ -40,6 +40,15 @@ pub fn Prompts.of(self, mic: Mic) -> Prompt {
   if @tired.has(mic) { :no_relief } else if @called.has(mic) { :go_on_air } else { :nothing }
 }
 
+// Whether a channel needs an interpreter, and has none.
+spec fn has_gap(offered: Languages, room: Room, routes: [Route]) -> Bool {
+  room.spoken is some(spoken) and any language in Language.all {
+    offered.has(language)
+      and language != spoken
+      and every route in routes { route.job.into != language }
+  }
+}
+
 // Serving a language has the first call on a spare interpreter, relieving a partner the second, and
 // ending a relay the last.
 pub fn prompts(offered: Languages, room: Room, routes: [Route], fatigue: Fatigue) -> Prompts {
@@ -64,10 +73,16 @@ pub fn prompts(offered: Languages, room: Room, routes: [Route], fatigue: Fatigue
   }
 
   claim every route in routes, each in room.interpreters {
-    if result.of(route.mic) is :no_relief and each.can_work(route.job.from, route.job.into) {
-      route_of(routes, each.mic) is not none
-        or result.of(each.mic) is not :nothing
-        or fatigue.is_tired(each.mic)
+    if fatigue.is_tired(route.mic)
+        and each.can_work(route.job.from, route.job.into)
+        and route_of(routes, each.mic) is none
+        and not fatigue.is_tired(each.mic) {
+      result.of(each.mic) is :take_over_from(_)
+        or (result.of(each.mic) is :go_on_air and has_gap(offered, room, routes))
+        or any partner in room.interpreters {
+          result.of(route.mic) == :hand_over_to(partner.mic)
+            and partner.can_work(route.job.from, route.job.into)
+        }
     }
   }
 
@@ -85,6 +100,7 @@ pub fn prompts(offered: Languages, room: Room, routes: [Route], fatigue: Fatigue
 
   ideal = routing.choose(offered, spoken, room.on_air + fresh_off_air, routes)
   would_serve = ideal.size > routes.size
+  prove if would_serve { has_gap(offered, room, routes) }
   would_end_relay = count_direct(ideal, spoken) > count_direct(routes, spoken)
   called = fresh_off_air
     .filter(each => (would_serve or would_end_relay) and route_of(ideal, each.mic) is not none)
@@ -101,9 +117,12 @@ pub fn prompts(offered: Languages, room: Room, routes: [Route], fatigue: Fatigue
     is_seated(room, swap.partner.mic) and not fatigue.is_tired(swap.partner.mic)
   }
 
+  prove every swap in asked.swaps { room.interpreters.has(swap.partner) }
+  prove every swap in asked.swaps { asked.of(swap.tired) == :hand_over_to(swap.partner.mic) }
+  prove every swap in asked.swaps { asked.of(swap.partner.mic) is :take_over_from(_) }
   prove every mic in asked.called { not fatigue.is_tired(mic) }
   prove every each in room.interpreters {
-    fatigue.is_tired(each.mic) or asked.called.has(each.mic) or willing.has(each)
+    fatigue.is_tired(each.mic) or (would_serve and asked.called.has(each.mic)) or willing.has(each)
   }
 
   asked

@@ -28,13 +28,17 @@ pub spec fn are_separate(swaps: [Swap]) -> Bool {
   }
 }
 
-// Whether a route's interpreter has a swap, or else all of their spare partners are in other swaps.
+// Whether a route's interpreter has a swap with a partner who can do their job, or else all of
+// their spare partners are in other swaps.
 pub spec fn Booths.is_seen_to(self, route: Route, willing: [Interpreter], swaps: [Swap]) -> Bool {
-  (any swap in swaps { swap.tired == route.mic }) or every each in willing {
-    if each.can_work(route.job.from, route.job.into) and route_of(@routes, each.mic) is none {
-      any swap in swaps { swap.partner.mic == each.mic }
+  (any swap in swaps {
+    swap.tired == route.mic and swap.partner.can_work(route.job.from, route.job.into)
+  })
+    or every each in willing {
+      if each.can_work(route.job.from, route.job.into) and route_of(@routes, each.mic) is none {
+        any swap in swaps { swap.partner.mic == each.mic }
+      }
     }
-  }
 }
 
 // Pairs the tired with some of the `willing`, who are listed in the order to ask them.
@@ -103,7 +107,7 @@ fn partners(route: Route, spare: [Interpreter]) -> List<Interpreter> {
 // who can also work the other way when the language changes. Ties go to the front of `spare`.
 fn Booths.best_partner(self, route: Route, spare: [Interpreter]) -> Interpreter? {
   claim match result {
-    some(partner) => spare.has(partner)
+    some(partner) => spare.has(partner) and partner.can_work(route.job.from, route.job.into)
     none => every each in spare { not each.can_work(route.job.from, route.job.into) }
   }
 

@@ -200,14 +200,21 @@ pub spec fn pairs_up_swaps(plan: Plan, room: Room) -> Bool {
   }
 }
 
-// Rule 6. Nobody goes without relief while a fresh partner has no job and no prompt.
+// Rule 6. A tired interpreter is told to hand over to someone who can do their job, unless each
+// fresh, spare partner is wanted for the other booth's swap, or to end a pause.
 pub spec fn leaves_no_partner_idle(plan: Plan, room: Room, fatigue: Fatigue) -> Bool {
   every seat in plan.seats, other in plan.seats, who in room.interpreters {
-    if seat.prompt is :no_relief
-        and seat.job is some(job)
+    if seat.job is some(job)
+        and has_worked_a_turn(fatigue, seat.mic)
         and who.mic == other.mic
-        and is_able(who, job.from, job.into) {
-      other.job is not none or other.prompt is not :nothing or has_worked_a_turn(fatigue, who.mic)
+        and is_able(who, job.from, job.into)
+        and other.job is none
+        and not has_worked_a_turn(fatigue, who.mic) {
+      other.prompt is :take_over_from(_)
+        or (other.prompt is :go_on_air and plan.should_pause)
+        or any partner in room.interpreters {
+          seat.prompt == :hand_over_to(partner.mic) and is_able(partner, job.from, job.into)
+        }
     }
   }
 }
