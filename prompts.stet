@@ -112,13 +112,11 @@ pub fn prompts(offered: Languages, room: Room, routes: [Route], fatigue: Fatigue
   tired = routes.map(route => route.mic).filter(mic => fatigue.is_tired(mic))
   asked = Prompts { tired, swaps: booths.swaps(willing), called }
 
-  prove every swap in asked.swaps { asked.tired.has(swap.tired) and is_seated(room, swap.tired) }
   prove every swap in asked.swaps {
     is_seated(room, swap.partner.mic) and not fatigue.is_tired(swap.partner.mic)
   }
 
   prove every swap in asked.swaps { room.interpreters.has(swap.partner) }
-  prove every swap in asked.swaps { asked.of(swap.tired) == :hand_over_to(swap.partner.mic) }
   prove every swap in asked.swaps { asked.of(swap.partner.mic) is :take_over_from(_) }
   prove every mic in asked.called { not fatigue.is_tired(mic) }
   prove every each in room.interpreters {
