@@ -453,6 +453,22 @@ test "someone tired who's on air doesn't hold up a relief that others can give d
   expect board.plan().channels == [:floor(speaker), :direct(tina.mic), :direct(ida.mic)]
 }
 
+test "a swap is judged by where everyone will be once the partner has switched on" {
+  into_french = one_way(40, :indigenous, :french)
+  var board = meeting([benoit, tina], [anne, into_french], Settings { ..usual, rest: 1h })
+  board.speak(:indigenous)
+  board.pass_time(30m)
+  board.report(:interpreter_off(tina.mic))
+  board.report(:interpreter_on(anne.mic))
+  board.report(:interpreter_on(tina.mic))
+  board.pass_time(30m)
+
+  // Tina has worked longer. But the partner would end Anne's relay, and then Tina's channel would
+  // go to Benoit, who's still tired.
+  expect board.prompts()
+    == [:nothing, :no_relief, :hand_over_to(into_french.mic), :take_over_from(anne.mic)]
+}
+
 test "serving a language comes before relieving a tired interpreter" {
   var board = meeting([anne], resting: [tina])
   board.speak(:english)
