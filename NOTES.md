@@ -2,6 +2,8 @@
 
 ## Open questions
 - **May a relay go through a language that has no channel?** We take it that it may not, so that every job feeds a channel. In a meeting with two channels, English isn't carried into French by way of the Indigenous language, even if two interpreters on air could do that. The chair is asked to pause.
+- **When the language changes, should whoever was working carry on?** We treat the new channel as vacant, so it goes to the free interpreter who has been on air longest. That's usually the same person. But a partner who has rested with their microphone on can get it with no handover, even if they've left the booth. The alternative is to put whoever was working first.
+- **Should a tired interpreter who's on air with no job count as available?** We take it that they do, so rule 3 prefers them to a fresh relay. A tired colleague whom only that relay could relieve is then told that there's no relief, until the first switches off or has rested, and nothing asks them to switch off. The alternatives are a new prompt that does, or to prefer the relay.
 - **When is a direct interpretation "available"?** We take it to mean that the interpreter's microphone is on, and that they aren't the only one who can feed the other channel. One person can't speak two languages at once, so if only they understand the speaker, one channel is direct and the other is relayed from it.
 - **Who has the floor when several microphones are on?** A channel has one source, so we take the latest to be switched on. That lets the chair interrupt, and a forgotten microphone blocks nobody.
 - **When is an interpreter tired?** The spec gives no figure, so the daemon sets the length of a turn and of a rest.
@@ -41,5 +43,5 @@ Tiredness and prompts:
 - The partner who's asked is one who's on air already, or else one who can also work in the other direction, and then whoever has worked least.
 - If two tired interpreters need the same partner, the one with fewer partners gets them, then the one who has worked longer, and then the first in the order of the channels. While both booths swap, a partner who suits both may get the other's channel, and the second prompt is then corrected.
 - If no partner is spare, a tired interpreter is still prompted to hand over when the others can keep every served channel going, by a relay or by changing channel. The prompt names whoever has to switch on first, if anyone does. Otherwise it names whoever would get the channel, or the other channel if its tired interpreter would move across.
-- Switching off when told to, with the partner on, never loses a channel or puts someone tired to work. So a tired interpreter who's on air with no job can hold up a handover to a relay, since rule 3 would give them the channel. That lasts until they switch off or have rested.
+- Switching off when told to, with the partner on, never loses a channel or puts someone tired to work. So a tired interpreter who's on air with no job can hold up a handover to a relay, as the open question above says, but no other.
 - Rules 3 and 5 come first, so a partner who switches on may be given another channel, and the prompts then change.

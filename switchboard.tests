@@ -252,6 +252,22 @@ test "a tired interpreter isn't cut off when the language changes" {
   expect board.prompts() == [:hand_over_to(benoit.mic), :take_over_from(anne.mic)]
 }
 
+test "when the language changes, the new channel goes to whoever has been on air longest" {
+  var board = meeting([anne, benoit], [claire], Settings { ..usual, has_indigenous_channel: false })
+  board.speak(:english)
+  board.pass_time(30m)
+  board.report(:interpreter_off(anne.mic))
+  board.report(:interpreter_on(anne.mic))
+  board.report(:interpreter_on(claire.mic))
+  board.report(:interpreter_off(benoit.mic))
+  board.pass_time(10m)
+  expect board.feed(:french) == :direct(claire.mic)
+
+  // Anne has rested with her microphone on. NOTES.md asks whether Claire should carry on instead.
+  board.speak(:french)
+  expect board.feed(:english) == :direct(anne.mic)
+}
+
 test "the one partner who suits both goes to the booth that has no other" {
   var board = meeting([anne, ida], resting: [tina, benoit])
   board.speak(:english)
