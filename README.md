@@ -32,8 +32,9 @@ out/switchboard.h describes every type. Each name there begins with `switchboard
 
 - Apply a plan all at once. Half of an old relay and half of a new one could make a loop.
 - Show each new plan's prompts at once. When a partner switches on, the tired interpreter may have to wait for someone else.
-- The calls allocate, so make them on a control thread, one at a time, and not in the audio callback. A plan is a copy, which can go to another thread. An event and its plan take about 2 µs with 6 interpreters, and 160 µs with 600.
-- An event that makes no sense, such as a button at an empty seat, is refused. A malformed one, such as a language number that doesn't exist or a time over 2^60 µs, aborts the process unless the call is inside `switchboard_TRY`, and so does running out of memory.
+- The calls allocate, so make them on a control thread, one at a time, and not in the audio callback. A plan is a copy, which can go to another thread. An event and its plan take about 2 µs with 6 interpreters, and under 200 µs with 600.
+- An event that makes no sense, such as a button at an empty seat, is refused. A malformed one, such as a language number that doesn't exist or a time beyond ±2^60 µs, aborts the process unless the call is inside `switchboard_TRY`. That includes `INT64_MAX` as a turn that never ends.
+- Running out of memory aborts too, unless the call is inside `switchboard_TRY`. If it stops `report` or `pass_time`, the switchboard may be half changed, so begin a new one.
 
 NOTES.md has the decisions that the spec left open, such as how a handover goes.
 
@@ -65,8 +66,10 @@ Of every plan's prompts:
 
 ## What's only tested
 - What follows when a swap is obeyed. Switching off when told to loses no channel and puts nobody tired to work, and obeying every prompt relieves everyone who can be relieved, apart from the delay that NOTES.md describes. A swap that needs a relay or a change of channel is also tried out at run time, before it's offered.
-- Which partner is asked, and that a resting interpreter is called on air when that would serve a language or end a relay.
+- Which partner is asked, that a relay or a change of channel is offered when no partner is spare, and that a resting interpreter is called on air when that would serve a language or end a relay.
 - Who gets a channel when several could, which channel wins a tie, and that interpreters aren't moved between channels for nothing.
+- That an undeclared microphone leaves no trace once it's off, apart from the time that it took, that an event reported twice changes nothing, and that headsets only change when the floor or a channel does.
+- That someone who has stopped and is still tired is only put back to work to serve a channel or end a relay.
 - The C interface, by hosts/c/tests.c.
 
 model.tests runs generated meetings against a brute-force model, and handover.tests obeys their prompts in every order. The library can't tell whether people really speak the language that they declared, or whether the daemon follows the plan.
