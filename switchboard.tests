@@ -263,7 +263,7 @@ test "when the language changes, the new channel goes to whoever has been on air
   board.pass_time(10m)
   expect board.feed(:french) == :direct(claire.mic)
 
-  // Anne has rested with her microphone on. NOTES.md asks whether Claire should carry on instead.
+  // Anne has rested with her microphone on, which means that she's ready.
   board.speak(:french)
   expect board.feed(:english) == :direct(anne.mic)
 }
