@@ -6,6 +6,7 @@ must not panic
 
 import ./event_rules
 import ./fatigue { Fatigue }
+import ./finishing { Finishing, longest_allowance }
 import ./language { Language, Languages, Mic }
 import ./plan { Plan }
 import ./prompts { prompts }
@@ -20,9 +21,12 @@ pub data Settings {
   turn: Duration,
   // How long an unbroken break has to be for them to start afresh, in microseconds.
   rest: Duration,
+  // How long an interpreter has to finish their sentence, in microseconds, from zero to 60 seconds.
+  // It isn't a Duration, so that even a number too large for one is refused, and doesn't abort.
+  allowance: Int = 0,
 }
 
-pub type BadTime = turn_not_positive | rest_not_positive | elapsed_negative
+pub type BadTime = turn_not_positive | rest_not_positive | elapsed_negative | allowance_out_of_range
 
 // One meeting.
 pub type Switchboard {
@@ -32,6 +36,7 @@ pub type Switchboard {
   // place.
   routes: List<Route>,
   fatigue: Fatigue,
+  finishing: Finishing,
 }
   claim match @room.last_spoken {
     some(spoken) => {
@@ -43,7 +48,9 @@ pub type Switchboard {
 
 // Begins a meeting in an empty room.
 export fn Switchboard.new(settings: Settings) -> Switchboard fails BadTime {
-  claim fails == (settings.turn <= 0s or settings.rest <= 0s)
+  claim fails
+    == (settings.turn <= 0s or settings.rest <= 0s or not (0 <= settings.allowance <= 60_000_000))
+  claim if succeeds { result.finishing.allowance.micros() == settings.allowance }
   claim if succeeds { event_rules.is_empty(result.room) }
   claim if succeeds {
     result.fatigue.turn == settings.turn
@@ -59,9 +66,17 @@ export fn Switchboard.new(settings: Settings) -> Switchboard fails BadTime {
 
   if settings.turn <= 0s { fail :turn_not_positive }
   if settings.rest <= 0s { fail :rest_not_positive }
+  allowance = settings.allowance * 1us
+  if allowance < 0s or allowance > longest_allowance { fail :allowance_out_of_range }
 
   offered = Languages { english: true, french: true, indigenous: settings.has_indigenous_channel }
-  Switchboard { offered, room: Room(), routes: [], fatigue: Fatigue(settings.turn, settings.rest) }
+  Switchboard {
+    offered,
+    room: Room(),
+    routes: [],
+    fatigue: Fatigue(settings.turn, settings.rest),
+    finishing: Finishing(allowance),
+  }
 }
 
 // Records something that happened in the room. Ask for a new plan afterward.

@@ -162,6 +162,12 @@ test "lengths of time are checked" {
   expect board.pass_time(-1us) fails :elapsed_negative
 }
 
+test "an allowance is from zero to 60 seconds" {
+  _ = Switchboard(Settings { ..usual, allowance: each(0, 60_000_000) })
+  allowance = each(-1, 60_000_001, Int.min_value(), Int.max_value())
+  expect Switchboard(Settings { ..usual, allowance }) fails :allowance_out_of_range
+}
+
 test "a refused, negative time is neither work nor rest" {
   var board = meeting([anne, ida])
   board.speak(:english)
