@@ -1,12 +1,84 @@
 // Who is finishing a sentence, after the language that they were interpreting has left the floor.
+// Routing knows nothing of this, so finishing can only delay a job.
+
+import ./language { Language, Mic }
+import ./room { Room }
+import ./routing { Job, Route, route_into }
 
 pub const longest_allowance = 60s
 
-pub type Finishing { pub readonly allowance: Duration }
+pub data Finisher {
+  mic: Mic,
+  // The job that they had. They keep its channel.
+  job: Job,
+  // The language that left the floor.
+  language: Language,
+  // Whom a relay interpreter goes on hearing. It's none once that source has stopped finishing.
+  source: Mic?,
+  // This includes the source's time.
+  time_left: Duration,
+}
+
+pub type Finishing { pub readonly allowance: Duration, pub readonly finishers: List<Finisher> }
   claim 0s <= @allowance <= longest_allowance
 
 pub fn Finishing.new(allowance: Duration) -> Finishing {
   proved require 0s <= allowance <= longest_allowance
 
-  Finishing { allowance }
+  Finishing { allowance, finishers: [] }
+}
+
+pub fn Finishing.of(self, mic: Mic) -> Finisher? { @finishers.first_where(each => each.mic == mic) }
+
+pub fn Finishing.on(self, channel: Language) -> Finisher? {
+  @finishers.first_where(each => each.job.into == channel)
+}
+
+// Whether one of the `routes` has started, or else is waiting.
+pub fn Finishing.has_started(self, route: Route, routes: [Route]) -> Bool {
+  if @of(route.mic) is not none or @on(route.job.into) is not none { return false }
+
+  source = route_into(routes, route.job.from) else return true
+  @can_be_heard(source)
+}
+
+// Whether a direct interpreter is on their job's channel, and isn't finishing some other language.
+pub fn Finishing.can_be_heard(self, direct: Route) -> Bool {
+  match @of(direct.mic) {
+    some(finisher) => finisher.job.into == direct.job.into and finisher.language == direct.job.from
+    none => @on(direct.job.into) is none
+  }
+}
+
+// Lets everyone who was interpreting a language finish it. The `routes` are those that it had.
+pub fn Finishing.begin(edit self, language: Language, routes: [Route]) {
+  if @allowance == 0s { return }
+
+  beginning = routes.filter(route => @has_started(route, routes)).map(route => {
+    source = route_into(routes, route.job.from)?.mic
+    time_left = if source is none { @allowance } else { @allowance * 2 }
+    Finisher { mic: route.mic, job: route.job, language, source, time_left }
+  })
+
+  @finishers.append(beginning)
+}
+
+// Ends the finishing of those who have gone off air.
+pub fn Finishing.follow(edit self, room: Room) {
+  @keep(@finishers.filter(each => room.on_air.any(who => who.mic == each.mic)))
+}
+
+pub fn Finishing.pass(edit self, elapsed: Duration) {
+  @keep(@finishers
+    .filter(each => each.time_left > elapsed)
+    .map(each => Finisher { ..each, time_left: each.time_left - elapsed }))
+}
+
+// Ends everyone else's finishing. A relay has one allowance from when its source stops, and some of
+// that has gone already if the source's time ran out partway through a step.
+fn Finishing.keep(edit self, staying: [Finisher]) {
+  @finishers = staying.map(each => {
+    if each.source is none or staying.any(other => each.source == other.mic) { return each }
+    Finisher { ..each, source: none, time_left: min(each.time_left, @allowance) }
+  })
 }

@@ -1,5 +1,6 @@
 // The answer that the daemon gets: what everyone should hear.
 
+import ./finishing { Finishing }
 import ./language { Interpreter, Language, Languages, Mic }
 import ./prompts { Prompt, Prompts }
 import ./room { Room }
@@ -14,6 +15,8 @@ pub type Feed =
   // An interpreter who hears another interpreter.
   | relay(Mic)
   | unserved(Reason)
+  // An interpreter who is finishing a language that left the floor.
+  | finishing(Mic)
 
 pub type Reason =
   // This meeting has no channel for the language.
@@ -24,15 +27,23 @@ pub type Reason =
   | undeclared
   // Nobody who's on air is free to work into this language.
   | no_interpreter
+  // An interpreter has this channel's job, and will start once someone has finished.
+  | waiting
+
+// The channel that an interpreter is finishing on, and for how many more microseconds at most.
+pub data Countdown { channel: Language, time_left: Duration }
 
 // What happens at one interpreter's seat.
 pub data Seat {
   mic: Mic,
   // The microphone to play in their headset. It's none when they should hear silence.
   hears: Mic?,
-  // What they're interpreting. It's none when their microphone feeds no channel.
+  // What they've been given to interpret. It may have to wait, so only the channels say whose
+  // microphone to play.
   job: Job?,
   prompt: Prompt,
+  // It's none unless they're finishing.
+  finishing: Countdown?,
 }
 
 pub data Plan {
@@ -42,10 +53,12 @@ pub data Plan {
   channels: [Feed; 3],
   // One for each interpreter, in the order they joined.
   seats: List<Seat>,
-  // Whether to ask the chair to pause. The channels' reasons say why.
+  // Whether to ask the chair to pause. The channels' reasons say why, apart from any that someone
+  // is finishing on.
   should_pause: Bool,
 }
 
+// Returns the plan that the meeting would have with no allowance.
 pub fn draw_up(offered: Languages, room: Room, routes: [Route], prompts: Prompts) -> Plan {
   channels = [
     feed(:english, offered, room, routes),
@@ -61,6 +74,7 @@ pub fn draw_up(offered: Languages, room: Room, routes: [Route], prompts: Prompts
       hears: headset(interpreter, room, routes),
       job: route_of(routes, interpreter.mic)?.job,
       prompt: prompts.of(interpreter.mic),
+      finishing: none,
     }),
     should_pause: channels.any(each => each is :unserved(:undeclared | :no_interpreter)),
   }
@@ -93,4 +107,24 @@ fn headset(interpreter: Interpreter, room: Room, routes: [Route]) -> Mic? {
   }
 
   room.floor()
+}
+
+// Gives those who are finishing their channels, and holds back the jobs that have to wait for them.
+pub fn Plan.delay(edit self, routes: [Route], finishing: Finishing) {
+  if finishing.finishers.is_empty() { return }
+
+  for language in Language.all {
+    if finishing.on(language) is some(finisher) {
+      @channels[Int(language)] = :finishing(finisher.mic)
+    } else if route_into(routes, language) is some(route)
+        and not finishing.has_started(route, routes) {
+      @channels[Int(language)] = :unserved(:waiting)
+    }
+  }
+
+  for edit seat in @seats {
+    finisher = finishing.of(seat.mic)
+    seat.finishing =
+      finisher.map(each => Countdown { channel: each.job.into, time_left: each.time_left })
+  }
 }

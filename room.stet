@@ -58,6 +58,11 @@ pub fn Room.new() -> Room { Room {} }
 // Returns the microphone that has the floor.
 pub fn Room.floor(self) -> Mic? { @speakers.last() }
 
+// Returns the language that has the floor. Unlike `spoken`, it's none in a silence.
+pub fn Room.floor_language(self) -> Language? {
+  if @floor() is none { none } else { @spoken }
+}
+
 pub fn Room.apply(edit self, event: Event) fails Refusal {
   claim if fails { identical(self, old self) }
 

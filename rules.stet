@@ -47,7 +47,7 @@ pub spec fn is_truthful(plan: Plan, language: Language, offered: Languages, room
           and is_working(plan, room, mic, source, pivot, language)
       }
     }
-    :unserved(:not_offered) => false
+    :unserved(:not_offered | :waiting) | :finishing(_) => false
     :unserved(:no_speaker) =>
       plan.floor is none and (room.spoken is none or room.spoken == language)
     :unserved(:undeclared) => plan.floor is not none and room.spoken is none
@@ -160,15 +160,9 @@ pub spec fn pauses_when_needed(plan: Plan, offered: Languages, room: Room) -> Bo
   }
 }
 
-spec fn feeds_a_channel(plan: Plan, mic: Mic) -> Bool {
-  any language in Language.all {
-    feed_of(plan, language) is :direct(source) | :relay(source) and source == mic
-  }
-}
-
-// Work is time on a channel while someone has the floor.
+// Work is time with a job while someone has the floor.
 pub spec fn is_at_work(plan: Plan, mic: Mic) -> Bool {
-  plan.floor is not none and feeds_a_channel(plan, mic)
+  plan.floor is not none and any seat in plan.seats { seat.mic == mic and seat.job is not none }
 }
 
 spec fn has_worked_a_turn(fatigue: Fatigue, mic: Mic) -> Bool {

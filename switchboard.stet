@@ -97,19 +97,32 @@ export fn Switchboard.report(edit self, event: Event) fails Refusal {
   }
 
   // No event changes the meeting's channels, or how tired anyone is.
-  claim identical(self, Switchboard { ..old self, room: @room, routes: @routes })
+  claim identical(self, Switchboard {
+    ..old self,
+    room: @room,
+    routes: @routes,
+    finishing: @finishing,
+  })
 
+  had_floor = @room.floor_language()
   @room.apply(event)
+  if had_floor is some(language) and @room.floor_language() != language {
+    @finishing.begin(language, @routes)
+  }
+
   if @room.last_spoken is some(spoken) {
     @routes = routing.reroute(@offered, spoken, @room.on_air, @routes, @fatigue)
   }
+
+  @finishing.follow(@room)
 }
 
 // Says how many microseconds have passed since the last call, or since the meeting began. Call it
-// before each event and every second or so, and ask for a new plan afterward.
+// before each event, every second or so, and when a seat's time left runs out. Ask for a new plan
+// afterward.
 export fn Switchboard.pass_time(edit self, elapsed: Duration) fails BadTime {
-  // Rule 6. Time alone takes nobody off their channel.
-  claim identical(self, Switchboard { ..old self, fatigue: @fatigue })
+  // Rule 6. Time alone takes nobody's job.
+  claim identical(self, Switchboard { ..old self, fatigue: @fatigue, finishing: @finishing })
 
   claim fails == (elapsed < 0s)
   claim if elapsed <= 0s { identical(self, old self) }
@@ -128,7 +141,7 @@ export fn Switchboard.pass_time(edit self, elapsed: Duration) fails BadTime {
 
   if elapsed < 0s { fail :elapsed_negative }
 
-  // Interpreters keep their channels through a silence, but it isn't work.
+  // Interpreters keep their jobs through a silence, but it isn't work.
   working: List<Mic> = if @room.floor() is none {
     []
   } else {
@@ -136,11 +149,19 @@ export fn Switchboard.pass_time(edit self, elapsed: Duration) fails BadTime {
   }
 
   @fatigue.pass(elapsed, working)
+  @finishing.pass(elapsed)
 }
 
 // Returns what each channel and each interpreter should hear now. The plan is a copy, which later
 // calls don't change.
 export fn Switchboard.plan(self) -> Plan {
+  var delayed = @plan_without_allowance()
+  delayed.delay(@live_routes(), @finishing)
+  delayed
+}
+
+// Returns the plan in which every job has started.
+fn Switchboard.plan_without_allowance(self) -> Plan {
   claim rules.shows_the_room(result, @room)
   claim rules.has_no_feedback(result)
   claim rules.plays_only_live_mics(result)
@@ -163,7 +184,7 @@ export fn Switchboard.plan(self) -> Plan {
   plan.draw_up(@offered, @room, routes, prompts(@offered, @room, routes, @fatigue))
 }
 
-// Nobody is on a channel while the speaker's language isn't known.
+// Nobody has a job while the speaker's language isn't known.
 fn Switchboard.live_routes(self) -> List<Route> {
   if @room.spoken is none { [] } else { @routes }
 }

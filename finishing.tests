@@ -1,0 +1,160 @@
+import ./cast { anne, benoit, ida, joanasie }
+import ./language { Interpreter }
+import ./plan { Feed, Seat }
+import ./room { Declaration, Event }
+import ./switchboard { Settings, Switchboard }
+
+// The floor's microphones. The last has declared no language.
+const english: Mic = 1
+const french: Mic = 2
+const elder: Mic = 3
+const stray: Mic = 4
+
+const waiting = Feed.unserved(:waiting)
+const not_offered = Feed.unserved(:not_offered)
+
+// Returns a meeting in which `speaker` has the floor. It has an Indigenous channel if Ida is there.
+fn meeting(on_air: [Interpreter], speaker: Mic, allowance: Duration = 4s) -> Switchboard {
+  var board = Switchboard(Settings {
+    has_indigenous_channel: on_air.has(ida),
+    turn: 30m,
+    rest: 10m,
+    allowance: allowance.micros(),
+  })
+
+  for who in on_air {
+    board.report(:joined(who))
+    board.report(:interpreter_on(who.mic))
+  }
+
+  for at, mic in [english, french, elder] {
+    board.report(:declared(Declaration { mic, language: Language.all[at] }))
+  }
+
+  board.report(:speaker_on(speaker))
+  board
+}
+
+// Expects these channels, and no request to pause.
+fn Switchboard.expect_channels(self, channels: [Feed; 3]) {
+  expect @plan().channels == channels
+  expect not @plan().should_pause
+}
+
+fn Switchboard.seat(self, who: Interpreter) -> Seat {
+  @plan().seats.first_where(seat => seat.mic == who.mic) else panic("they've joined")
+}
+
+fn Switchboard.time_left(self, who: Interpreter) -> Duration? { @seat(who).finishing?.time_left }
+
+test "an interpreter keeps their channel against the new speaker, for one allowance" {
+  var board = meeting([anne], english)
+  board.report(:speaker_on(french))
+  board.expect_channels([waiting, :finishing(anne.mic), not_offered])
+  expect board.seat(anne).finishing?.channel == :french and board.time_left(anne) == 4s
+  expect board.seat(anne).job == Job { from: :french, into: :english }
+  expect board.seat(anne).hears == french
+
+  board.pass_time(3s)
+  expect board.time_left(anne) == 1s
+  board.pass_time(1s)
+  board.expect_channels([:direct(anne.mic), :floor(french), not_offered])
+  expect board.seat(anne).finishing is none
+}
+
+test "with an allowance of zero, the new speaker has their channel at once" {
+  var board = meeting([anne], english, allowance: 0s)
+  board.report(:speaker_on(french))
+  board.expect_channels([:direct(anne.mic), :floor(french), not_offered])
+}
+
+test "a new declaration begins a finishing, and a new speaker of the same language doesn't" {
+  var board = meeting([anne], english)
+  board.report(:declared(Declaration { mic: french, language: :english }))
+  board.report(:speaker_on(french))
+  board.expect_channels([:floor(french), :direct(anne.mic), not_offered])
+  board.report(:declared(Declaration { mic: french, language: :french }))
+  board.expect_channels([waiting, :finishing(anne.mic), not_offered])
+}
+
+test "time runs through a silence, and the next language doesn't restart it" {
+  var board = meeting([anne], english)
+  board.report(:speaker_off(english))
+  board.expect_channels([:unserved(:no_speaker), :finishing(anne.mic), not_offered])
+  board.pass_time(3s)
+  board.report(:speaker_on(french))
+  board.expect_channels([waiting, :finishing(anne.mic), not_offered])
+  expect board.time_left(anne) == 1s
+}
+
+test "after a long silence, there's nothing to finish" {
+  var board = meeting([anne], english)
+  board.report(:speaker_off(english))
+  board.pass_time(4s)
+  board.expect_channels([:unserved(:no_speaker), :direct(anne.mic), not_offered])
+  board.report(:speaker_on(french))
+  board.expect_channels([:direct(anne.mic), :floor(french), not_offered])
+}
+
+test "a relay finishes one allowance after its source" {
+  var board = meeting([anne, ida], elder)
+  board.report(:speaker_on(french))
+  board.expect_channels([:finishing(ida.mic), :finishing(anne.mic), waiting])
+  expect board.time_left(ida) == 4s and board.time_left(anne) == 8s
+  var in_one_step = copy board
+
+  board.pass_time(4s)
+  board.expect_channels([waiting, :finishing(anne.mic), waiting])
+  expect board.time_left(anne) == 4s
+
+  board.pass_time(4s)
+  board.expect_channels([:direct(anne.mic), :floor(french), :relay(ida.mic)])
+  in_one_step.pass_time(each(8s, Duration.from_seconds(Int.max_value())))
+  expect in_one_step.plan().channels == board.plan().channels
+}
+
+test "a relay has one allowance from when its source goes off air" {
+  var board = meeting([anne, ida], elder)
+  board.report(:speaker_on(french))
+  board.pass_time(1s)
+  board.report(each(Event.interpreter_off(ida.mic), :left(ida.mic)))
+  expect board.time_left(anne) == 4s
+
+  // The channel that can't be covered asks for a pause at once.
+  expect board.plan().channels == [waiting, :finishing(anne.mic), :unserved(:no_interpreter)]
+  expect board.plan().should_pause
+}
+
+test "switching off ends a finishing, and the partner starts at once" {
+  var board = meeting([anne, benoit], english)
+  board.report(:speaker_on(french))
+  board.expect_channels([waiting, :finishing(anne.mic), not_offered])
+  board.report(:interpreter_off(anne.mic))
+  board.expect_channels([:direct(benoit.mic), :floor(french), not_offered])
+}
+
+test "a language that can't be covered asks for a pause, even while its channel is finishing" {
+  var board = meeting([anne], english)
+  board.report(:speaker_on(elder))
+  expect board.plan().channels == [:unserved(:no_interpreter), :finishing(anne.mic), not_offered]
+  expect board.plan().should_pause
+}
+
+test "someone whose job hasn't started has nothing to finish" {
+  var board = meeting([joanasie, anne, ida], french)
+  board.report(:speaker_on(elder))
+  board.report(:interpreter_off(joanasie.mic))
+  board.expect_channels([:finishing(anne.mic), waiting, :floor(elder)])
+  expect board.seat(ida).job == Job { from: :indigenous, into: :english }
+  board.report(:speaker_off(french))
+  board.report(:speaker_off(elder))
+  expect board.seat(ida).finishing is none
+}
+
+test "waiting for a job counts as work" {
+  var board = meeting([anne], english)
+  board.pass_time(30m - 1s)
+  board.report(:speaker_on(french))
+  board.pass_time(1s)
+  expect board.seat(anne).prompt == :no_relief and board.time_left(anne) == 3s
+}
