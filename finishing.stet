@@ -3,7 +3,7 @@
 
 import ./language { Language, Mic }
 import ./room { Room }
-import ./routing { Job, Route, route_into }
+import ./routing { Job, Route, route_into, route_of }
 
 pub const longest_allowance = 60s
 
@@ -63,9 +63,15 @@ pub fn Finishing.begin(edit self, language: Language, routes: [Route]) {
   @finishers.append(beginning)
 }
 
-// Ends the finishing of those who have gone off air.
-pub fn Finishing.follow(edit self, room: Room) {
-  @keep(@finishers.filter(each => room.on_air.any(who => who.mic == each.mic)))
+// Ends the finishing of those who have gone off air, or are back at work on the new `routes`.
+pub fn Finishing.follow(edit self, room: Room, routes: [Route]) {
+  @keep(@finishers.filter(each => {
+    room.on_air.any(who => who.mic == each.mic) and not each.is_back_at_work(room, routes)
+  }))
+}
+
+fn Finisher.is_back_at_work(self, room: Room, routes: [Route]) -> Bool {
+  room.floor_language() == @language and route_of(routes, @mic)?.job.into == @job.into
 }
 
 pub fn Finishing.pass(edit self, elapsed: Duration) {

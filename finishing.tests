@@ -1,4 +1,4 @@
-import ./cast { anne, benoit, ida, joanasie }
+import ./cast { anne, benoit, ida, joanasie, set_of }
 import ./language { Interpreter }
 import ./plan { Feed, Seat }
 import ./room { Declaration, Event }
@@ -157,4 +157,45 @@ test "waiting for a job counts as work" {
   board.report(:speaker_on(french))
   board.pass_time(1s)
   expect board.seat(anne).prompt == :no_relief and board.time_left(anne) == 3s
+}
+
+test "an undeclared microphone begins a finishing, which ends when the language comes back" {
+  var board = meeting([anne], english)
+  board.report(:speaker_on(stray))
+  expect board.plan().channels == [:unserved(:undeclared), :finishing(anne.mic), not_offered]
+  expect board.plan().should_pause
+
+  board.pass_time(3s)
+  board.report(:speaker_off(stray))
+  board.expect_channels([:floor(english), :direct(anne.mic), not_offered])
+  expect board.seat(anne).finishing is none
+  board.report(:speaker_on(french))
+  expect board.time_left(anne) == 4s
+}
+
+const into_english = Interpreter {
+  mic: 40,
+  understands: set_of([:french, :indigenous]),
+  speaks: set_of([:english]),
+}
+
+// Returns a meeting in which the Elder is back after a moment of French. Ida is still finishing on
+// English, whose job has stayed with the partner who was given it for the French.
+fn meeting_in_which_ida_is_replaced() -> Switchboard {
+  var board = meeting([ida, into_english, anne], elder)
+  board.report(:speaker_on(french))
+  board.pass_time(1s)
+  board.report(:speaker_off(french))
+  board
+}
+
+test "a finishing goes on when its language is back, until the job is on the same channel" {
+  var board = meeting_in_which_ida_is_replaced()
+  expect board.seat(ida).job is none and board.time_left(ida) == 3s
+
+  // NOTES.md asks whether Anne should go on finishing instead of waiting.
+  board.expect_channels([:finishing(ida.mic), waiting, :floor(elder)])
+
+  board.report(:interpreter_off(into_english.mic))
+  board.expect_channels([:direct(ida.mic), :relay(anne.mic), :floor(elder)])
 }

@@ -114,7 +114,7 @@ export fn Switchboard.report(edit self, event: Event) fails Refusal {
     @routes = routing.reroute(@offered, spoken, @room.on_air, @routes, @fatigue)
   }
 
-  @finishing.follow(@room)
+  @finishing.follow(@room, @routes)
 }
 
 // Says how many microseconds have passed since the last call, or since the meeting began. Call it
