@@ -1,4 +1,4 @@
-import ./cast { anne, benoit, ida, joanasie, set_of }
+import ./cast { anne, benoit, ida, joanasie, one_way, set_of }
 import ./language { Interpreter }
 import ./plan { Feed, Seat }
 import ./room { Declaration, Event }
@@ -101,16 +101,26 @@ test "a relay finishes one allowance after its source" {
   board.report(:speaker_on(french))
   board.expect_channels([:finishing(ida.mic), :finishing(anne.mic), waiting])
   expect board.time_left(ida) == 4s and board.time_left(anne) == 8s
+  expect board.seat(anne).hears == ida.mic and board.seat(ida).hears == french
   var in_one_step = copy board
 
   board.pass_time(4s)
   board.expect_channels([waiting, :finishing(anne.mic), waiting])
   expect board.time_left(anne) == 4s
+  expect board.seat(anne).hears == french and board.seat(ida).hears == french
 
   board.pass_time(4s)
   board.expect_channels([:direct(anne.mic), :floor(french), :relay(ida.mic)])
-  in_one_step.pass_time(each(8s, Duration.from_seconds(Int.max_value())))
-  expect in_one_step.plan().channels == board.plan().channels
+  expect board.seat(ida).hears == anne.mic
+  in_one_step.pass_time(8s)
+  expect in_one_step.plan() == board.plan()
+}
+
+test "a huge step ends every finishing" {
+  var board = meeting([anne, ida], elder, allowance: 60s)
+  board.report(:speaker_on(french))
+  board.pass_time(Duration.from_seconds(Int.max_value()))
+  board.expect_channels([:direct(anne.mic), :floor(french), :relay(ida.mic)])
 }
 
 test "a relay has one allowance from when its source goes off air" {
@@ -118,7 +128,7 @@ test "a relay has one allowance from when its source goes off air" {
   board.report(:speaker_on(french))
   board.pass_time(1s)
   board.report(each(Event.interpreter_off(ida.mic), :left(ida.mic)))
-  expect board.time_left(anne) == 4s
+  expect board.time_left(anne) == 4s and board.seat(anne).hears == french
 
   // The channel that can't be covered asks for a pause at once.
   expect board.plan().channels == [waiting, :finishing(anne.mic), :unserved(:no_interpreter)]
@@ -195,7 +205,49 @@ test "a finishing goes on when its language is back, until the job is on the sam
 
   // NOTES.md asks whether Anne should go on finishing instead of waiting.
   board.expect_channels([:finishing(ida.mic), waiting, :floor(elder)])
+  expect board.seat(anne).hears == elder
 
   board.report(:interpreter_off(into_english.mic))
   board.expect_channels([:direct(ida.mic), :relay(anne.mic), :floor(elder)])
+}
+
+test "a finishing relay hears their source through an undeclared microphone, and nobody else does" {
+  var board = meeting([anne, ida, benoit], elder)
+  board.report(:speaker_on(stray))
+  expect board.plan().seats.map(seat => seat.hears) == [some(ida.mic), some(stray), some(stray)]
+}
+
+test "in a silence, a partner hears the sentence being finished, and can take over its relay" {
+  var board = meeting([anne, ida, benoit], elder)
+  board.report(:speaker_off(elder))
+  expect board.seat(benoit).hears == ida.mic
+  board.report(:interpreter_off(anne.mic))
+  board.expect_channels([:finishing(ida.mic), :relay(benoit.mic), :unserved(:no_speaker)])
+
+  // No language leaves the floor here, so Benoit has nothing to finish.
+  board.report(:speaker_on(english))
+  board.expect_channels([:finishing(ida.mic), :direct(benoit.mic), waiting])
+}
+
+test "nobody hears an interpreter who's on their job's channel, but finishing another language" {
+  var board = meeting([into_english, anne], french)
+  board.report(:speaker_on(elder))
+  expect board.seat(into_english).job == Job { from: :indigenous, into: :english }
+  board.expect_channels([:finishing(into_english.mic), waiting, not_offered])
+  expect board.seat(anne).hears == elder
+
+  board.pass_time(4s)
+  board.expect_channels([:direct(into_english.mic), :relay(anne.mic), not_offered])
+  expect board.seat(anne).hears == into_english.mic
+}
+
+test "someone whose source is waiting hears the floor, and not another direct channel" {
+  into_french = one_way(41, :indigenous, :french)
+  var board = meeting([anne, ida, into_french, benoit], french)
+  board.report(:speaker_on(elder))
+  board.expect_channels([:finishing(anne.mic), :direct(into_french.mic), :finishing(ida.mic)])
+  expect board.seat(benoit).hears == elder
+
+  board.pass_time(8s)  // Ida was relaying, so she has two allowances.
+  expect board.seat(benoit).hears == ida.mic
 }

@@ -124,6 +124,9 @@ pub fn Plan.delay(edit self, routes: [Route], finishing: Finishing) {
 
   for edit seat in @seats {
     finisher = finishing.of(seat.mic)
+    is_source_held =
+      routes.any(route => seat.hears == route.mic and not finishing.can_be_heard(route))
+    seat.hears = finisher?.source else if is_source_held { @floor } else { seat.hears }
     seat.finishing =
       finisher.map(each => Countdown { channel: each.job.into, time_left: each.time_left })
   }
