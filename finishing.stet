@@ -74,6 +74,8 @@ fn Finisher.is_back_at_work(self, room: Room, routes: [Route]) -> Bool {
   room.floor_language() == @language and route_of(routes, @mic)?.job.into == @job.into
 }
 
+pub fn Finishing.end(edit self, mic: Mic) { @keep(@finishers.filter(each => each.mic != mic)) }
+
 pub fn Finishing.pass(edit self, elapsed: Duration) {
   @keep(@finishers
     .filter(each => each.time_left > elapsed)

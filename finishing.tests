@@ -251,3 +251,62 @@ test "someone whose source is waiting hears the floor, and not another direct ch
   board.pass_time(8s)  // Ida was relaying, so she has two allowances.
   expect board.seat(benoit).hears == ida.mic
 }
+
+test "pressing finished starts the next job, and a second press changes nothing" {
+  var board = meeting([anne], english)
+  board.report(:speaker_off(english))
+  board.pass_time(3s)
+  board.report(:speaker_on(french))
+  board.report(:finished(anne.mic))
+  board.expect_channels([:direct(anne.mic), :floor(french), not_offered])
+
+  before = board.plan()
+  board.report(:finished(anne.mic))
+  expect board.report(:finished(each(benoit.mic, french))) fails :not_joined
+  expect board.plan() == before
+}
+
+test "a relay has one allowance from when its source presses finished" {
+  var board = meeting([anne, ida], elder)
+  board.report(:speaker_on(french))
+  board.pass_time(1s)
+  board.report(:finished(ida.mic))
+  board.expect_channels([waiting, :finishing(anne.mic), waiting])
+  expect board.time_left(anne) == 4s and board.seat(anne).hears == french
+
+  board.pass_time(4s - 1us)
+  expect board.time_left(anne) == 1us
+  board.pass_time(1us)
+  board.expect_channels([:direct(anne.mic), :floor(french), :relay(ida.mic)])
+  expect board.seat(ida).hears == anne.mic
+}
+
+test "two interpreters can be finishing different languages" {
+  var board = meeting([anne, ida], english)
+  board.report(:speaker_on(french))
+  board.pass_time(1s)
+  board.report(:finished(anne.mic))
+  board.expect_channels([:direct(anne.mic), :floor(french), :finishing(ida.mic)])
+  expect board.time_left(ida) == 3s and board.seat(ida).hears == anne.mic
+
+  board.pass_time(1s)
+  board.report(:speaker_on(elder))
+  board.expect_channels([:finishing(anne.mic), waiting, :finishing(ida.mic)])
+  expect board.time_left(anne) == 4s and board.time_left(ida) == 2s
+  expect board.plan().seats.all(seat => seat.hears == elder)
+
+  board.pass_time(2s)
+  board.expect_channels([:finishing(anne.mic), waiting, :floor(elder)])
+  board.pass_time(2s)
+  board.expect_channels([:direct(ida.mic), :relay(anne.mic), :floor(elder)])
+}
+
+test "a relay doesn't go back to a source who begins finishing again" {
+  var board = meeting([anne, ida], elder)
+  board.report(:speaker_on(english))
+  board.report(:finished(ida.mic))
+  board.pass_time(1s)
+  board.report(:speaker_on(stray))
+  expect board.time_left(ida) == 4s
+  expect board.time_left(anne) == 3s and board.seat(anne).hears == stray
+}

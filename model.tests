@@ -53,14 +53,15 @@ pub fn Model.apply(edit self, event: Event) -> Bool {
     :declared(said) => @declared[said.mic] = said.language
     :joined(who) if @present.has(who.mic) or @speakers.has(who.mic) => return false
     :joined(who) => @present[who.mic] = who
-    :left(mic) | :interpreter_on(mic) | :interpreter_off(mic) if not @present.has(mic) =>
-      return false
+    :left(mic) | :interpreter_on(mic) | :interpreter_off(mic) | :finished(mic)
+      if not @present.has(mic) => return false
     :left(mic) => {
       @present.retain((other, _) => other != mic)
       _ = @switched_on.swap_remove(mic)
     }
     :interpreter_on(mic) => _ = @switched_on.add(mic)
     :interpreter_off(mic) => _ = @switched_on.swap_remove(mic)
+    :finished(_) => {}
   }
 
   @spoken = if @speakers.last() is some(mic) { @declared.get(mic) } else { @history.last() }

@@ -15,6 +15,8 @@ pub type Event =
   // An interpreter switched their microphone on, and so can be given a channel.
   | interpreter_on(Mic)
   | interpreter_off(Mic)
+  // An interpreter pressed "finished". It changes nothing unless they're finishing.
+  | finished(Mic)
 
 pub data Declaration { mic: Mic, language: Language }
 
@@ -107,6 +109,7 @@ pub fn Room.apply(edit self, event: Event) fails Refusal {
       _ = @interpreter_at(mic)
       @on_air.retain(interpreter => interpreter.mic != mic)
     }
+    :finished(mic) => _ = @interpreter_at(mic)
   }
 
   @spoken = if @speakers.last() is some(mic) { @declared.get(mic) } else { @last_spoken }

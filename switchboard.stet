@@ -92,9 +92,11 @@ export fn Switchboard.report(edit self, event: Event) fails Refusal {
   }
 
   // This is what routing.tiredness_cuts_nobody_off is about, and how swaps are tried out.
-  claim if succeeds and @room.last_spoken is some(spoken) {
+  claim if succeeds and event is not :finished(_) and @room.last_spoken is some(spoken) {
     @routes == routing.reroute(@offered, spoken, @room.on_air, old @routes, @fatigue)
   }
+
+  claim if event is :finished(_) { @routes == old @routes }
 
   // No event changes the meeting's channels, or how tired anyone is.
   claim identical(self, Switchboard {
@@ -106,6 +108,11 @@ export fn Switchboard.report(edit self, event: Event) fails Refusal {
 
   had_floor = @room.floor_language()
   @room.apply(event)
+  if event is :finished(mic) {
+    @finishing.end(mic)
+    return
+  }
+
   if had_floor is some(language) and @room.floor_language() != language {
     @finishing.begin(language, @routes)
   }
