@@ -124,9 +124,12 @@ pub fn Model.check_sound(self, plan: Plan) {
     none => not @speakers.is_empty()
   }
 
-  for seat in plan.seats {
-    expect (seat.job is not none) == working(plan).has(seat.mic)
+  expect plan.seats.all(seat => (seat.job is not none) == working(plan).has(seat.mic))
+  check_no_feedback(plan)
+}
 
+pub fn check_no_feedback(plan: Plan) {
+  for seat in plan.seats {
     // Follow the sound upstream from this headset.
     var passed = [seat.mic].map(mic => mic), source = seat.hears
     while plan.seats.first_where(other => source == other.mic) is some(upstream) {
@@ -209,7 +212,7 @@ fn check_headsets_are_steady(before: Plan, plan: Plan) {
 }
 
 // Events that add people and switch them on are the commoner, so that the booths are often busy.
-fn draw_event(edit rng: random.Rng) -> Event {
+pub fn draw_event(edit rng: random.Rng) -> Event {
   who = people[rng.below(people.size)]
   mic = floor_mics[rng.below(floor_mics.size)]
   match rng.below(12) {
