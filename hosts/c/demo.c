@@ -17,8 +17,10 @@ static const char *const reasons[] = {
   [switchboard_Reason_no_speaker] = "no speaker",
   [switchboard_Reason_undeclared] = "language not declared",
   [switchboard_Reason_no_interpreter] = "no interpreter",
+  [switchboard_Reason_waiting] = "waiting",
 };
 
+static const switchboard_Duration second = 1000 * 1000;
 static const switchboard_Duration minute = 60 * 1000 * 1000;
 
 static void die(const char *what, int code) {
@@ -39,6 +41,33 @@ static void pass_time(switchboard_Switchboard *board, switchboard_Duration elaps
   if (answer.kind == switchboard_NothingOrBadTime_failed) die("the time", answer.failed);
 }
 
+// Returns how long the daemon may sleep if no event comes. A channel changes hands when someone's time
+// left runs out, so the usual tick of a second mustn't overshoot that.
+static switchboard_Duration next_tick(const switchboard_Plan *plan) {
+  switchboard_Duration tick = second;
+  for (size_t i = 0; i < plan->seats.size; i++) {
+    switchboard_CountdownOrNone finishing = plan->seats.data[i].finishing;
+    if (finishing.is_some && finishing.value.time_left < tick) tick = finishing.value.time_left;
+  }
+  return tick;
+}
+
+// Ticks as a daemon's timer would, until an interpreter has stopped finishing.
+static void let_finish(switchboard_Switchboard *board, uint32_t mic) {
+  for (;;) {
+    switchboard_Plan plan = switchboard_Switchboard_plan(board);
+    switchboard_Duration tick = next_tick(&plan);
+    bool is_finishing = false;
+    for (size_t i = 0; i < plan.seats.size; i++) {
+      if (plan.seats.data[i].mic == mic) is_finishing = plan.seats.data[i].finishing.is_some;
+    }
+    switchboard_drop_Plan(&plan);
+
+    if (!is_finishing) return;
+    pass_time(board, tick);  // A real daemon sleeps, and passes the time that its clock measured.
+  }
+}
+
 static void join(switchboard_Switchboard *board, uint32_t mic, switchboard_Languages has) {
   REPORT(board, joined, {.mic = mic, .understands = has, .speaks = has});
 }
@@ -49,6 +78,7 @@ static void print_channel(const char *language, switchboard_Feed feed) {
     case switchboard_Feed_floor: printf("%s, on the floor\n", people[feed.floor]); break;
     case switchboard_Feed_direct: printf("%s, direct\n", people[feed.direct]); break;
     case switchboard_Feed_relay: printf("%s, by relay\n", people[feed.relay]); break;
+    case switchboard_Feed_finishing: printf("%s, finishing\n", people[feed.finishing]); break;
     case switchboard_Feed_unserved: printf("UNSERVED: %s\n", reasons[feed.unserved]); break;
   }
 }
@@ -56,6 +86,10 @@ static void print_channel(const char *language, switchboard_Feed feed) {
 static void print_seat(switchboard_Seat seat) {
   printf("    %s hears %s", people[seat.mic], seat.hears.is_some ? people[seat.hears.value] : "silence");
   if (seat.job.is_some) printf(", %s into %s", languages[seat.job.value.from], languages[seat.job.value.into]);
+  if (seat.finishing.is_some) {
+    switchboard_Countdown countdown = seat.finishing.value;
+    printf("  [finishing on %s, %g s left]", languages[countdown.channel], (double)countdown.time_left / second);
+  }
 
   switchboard_Prompt prompt = seat.prompt;
   switch (prompt.kind) {
@@ -78,7 +112,9 @@ static void show(const switchboard_Switchboard *board, const char *caption) {
 }
 
 int main(void) {
-  switchboard_Settings settings = {.has_indigenous_channel = true, .turn = 30 * minute, .rest = 10 * minute};
+  switchboard_Settings settings = {
+    .has_indigenous_channel = true, .turn = 30 * minute, .rest = 10 * minute, .allowance = 4 * second,
+  };
   switchboard_SwitchboardOrBadTime made = switchboard_Switchboard_new(&settings);
   if (made.kind == switchboard_SwitchboardOrBadTime_failed) die("the settings", made.failed);
   switchboard_Switchboard *board = &made.ok;
@@ -95,7 +131,14 @@ int main(void) {
   REPORT(board, declared, {.mic = ELDER, .language = switchboard_Language_indigenous});
   REPORT(board, speaker_on, ELDER);
   REPORT(board, speaker_off, CHAIR);
-  show(board, "An Elder answers in Inuktitut, and the relay turns round.");
+  show(board, "An Elder answers in Inuktitut, while Anne and Ida finish the chair's question.");
+
+  pass_time(board, 3 * second / 2);
+  REPORT(board, finished, ANNE);
+  show(board, "Anne presses \"finished\", and Ida has one allowance more.");
+
+  let_finish(board, IDA);
+  show(board, "Ida's time runs out, and the relay turns round.");
 
   pass_time(board, 30 * minute);
   show(board, "Half an hour passes.");

@@ -6,7 +6,23 @@ The chair opens in French, which Ida doesn't know.
     Benoit hears Chair
     Ida hears Anne, English into Inuktitut
 
-An Elder answers in Inuktitut, and the relay turns round.
+An Elder answers in Inuktitut, while Anne and Ida finish the chair's question.
+  English    Anne, finishing
+  French     UNSERVED: waiting
+  Inuktitut  Ida, finishing
+    Anne hears Elder, English into French  [finishing on English, 4 s left]
+    Benoit hears Elder
+    Ida hears Anne, Inuktitut into English  [finishing on Inuktitut, 8 s left]
+
+Anne presses "finished", and Ida has one allowance more.
+  English    UNSERVED: waiting
+  French     UNSERVED: waiting
+  Inuktitut  Ida, finishing
+    Anne hears Elder, English into French
+    Benoit hears Elder
+    Ida hears Elder, Inuktitut into English  [finishing on Inuktitut, 4 s left]
+
+Ida's time runs out, and the relay turns round.
   English    Ida, direct
   French     Anne, by relay
   Inuktitut  Elder, on the floor

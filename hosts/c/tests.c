@@ -26,10 +26,17 @@ static const switchboard_Languages official = {.english = true, .french = true};
 static const switchboard_Languages northern = {.english = true, .indigenous = true};
 
 static const switchboard_Duration minute = 60 * 1000 * 1000;
+static const switchboard_Duration allowance = 4 * 1000 * 1000;
+
+static switchboard_SwitchboardOrBadTime try_to_begin(int64_t length) {
+  switchboard_Settings settings = {
+    .has_indigenous_channel = true, .turn = 30 * minute, .rest = 10 * minute, .allowance = length,
+  };
+  return switchboard_Switchboard_new(&settings);
+}
 
 static switchboard_Switchboard begin(void) {
-  switchboard_Settings settings = {.has_indigenous_channel = true, .turn = 30 * minute, .rest = 10 * minute};
-  switchboard_SwitchboardOrBadTime made = switchboard_Switchboard_new(&settings);
+  switchboard_SwitchboardOrBadTime made = try_to_begin(allowance);
   EXPECT(made.kind == switchboard_SwitchboardOrBadTime_ok);
   return made.ok;
 }
@@ -95,6 +102,29 @@ static void test_swap_prompts(void) {
   switchboard_drop_Switchboard(&board);
 }
 
+static void test_finishing(void) {
+  switchboard_Switchboard board;
+  begin_relay(&board);
+  REPORT(&board, declared, {.mic = SPEAKER, .language = switchboard_Language_french});
+  REPORT(&board, finished, IDA);
+  EXPECT(switchboard_Switchboard_pass_time(&board, 1).kind == switchboard_NothingOrBadTime_ok);
+
+  switchboard_Plan plan = switchboard_Switchboard_plan(&board);
+  EXPECT_FEED(plan, english, unserved, switchboard_Reason_waiting);
+  EXPECT_FEED(plan, french, finishing, ANNE);
+  switchboard_CountdownOrNone anne = plan.seats.data[0].finishing;
+  EXPECT(anne.is_some && anne.value.channel == switchboard_Language_french && anne.value.time_left == allowance - 1);
+  EXPECT(!plan.seats.data[1].finishing.is_some && !plan.should_pause);
+  switchboard_drop_Plan(&plan);
+  switchboard_drop_Switchboard(&board);
+}
+
+static void test_a_refused_allowance(int64_t length) {
+  switchboard_SwitchboardOrBadTime made = try_to_begin(length);
+  EXPECT(made.kind == switchboard_SwitchboardOrBadTime_failed);
+  EXPECT(made.failed == switchboard_BadTime_allowance_out_of_range);
+}
+
 static void test_a_refused_event(void) {
   switchboard_Switchboard board;
   begin_relay(&board);
@@ -149,6 +179,10 @@ int main(void) {
   test_a_plan_outlives_its_switchboard();
   test_lost_coverage();
   test_swap_prompts();
+  test_finishing();
+  test_a_refused_allowance(-1);
+  test_a_refused_allowance(minute + 1);
+  test_a_refused_allowance(INT64_MAX);
   test_a_refused_event();
   test_a_malformed_event();
   test_a_long_meeting(4, 24 * 3600);
