@@ -21,6 +21,25 @@ pub data Finisher {
 
 pub type Finishing { pub readonly allowance: Duration, pub readonly finishers: List<Finisher> }
   claim 0s <= @allowance <= longest_allowance
+  // A channel has one finisher at most, and a finisher has one channel.
+  claim every i, a in @finishers, j, b in @finishers {
+    if a.mic == b.mic or a.job.into == b.job.into { i == j }
+  }
+  claim every each in @finishers { has_right_time(each, @finishers, @allowance) }
+
+// A relay with a source has one allowance more than that source, who is finishing the same language
+// directly. Anyone else has one at most.
+spec fn has_right_time(finisher: Finisher, finishers: [Finisher], allowance: Duration) -> Bool {
+  if finisher.source is none { return 0s < finisher.time_left <= allowance }
+
+  any source in finishers {
+    finisher.source == source.mic
+      and source.source is none
+      and source.language == finisher.language
+      and source.job.from == finisher.language
+      and finisher.time_left == source.time_left + allowance
+  }
+}
 
 pub fn Finishing.new(allowance: Duration) -> Finishing {
   proved require 0s <= allowance <= longest_allowance
@@ -52,6 +71,26 @@ pub fn Finishing.can_be_heard(self, direct: Route) -> Bool {
 
 // Lets everyone who was interpreting a language finish it. The `routes` are those that it had.
 pub fn Finishing.begin(edit self, language: Language, routes: [Route]) {
+  proved require routes.size <= 2 and every i, a in routes, j, b in routes {
+    if a.mic == b.mic or a.job.into == b.job.into { i == j }
+  }
+
+  proved require every route in routes {
+    route.job.into != language and match route_into(routes, route.job.from) {
+      some(source) => source.job.from == language
+      none => route.job.from == language
+    }
+  }
+
+  // So a relay that has started has a source who begins finishing with it.
+  proved require every each in @finishers, route in routes {
+    if route.mic == each.mic and route.job.into == each.job.into { each.language != language }
+  }
+
+  claim every each in @finishers {
+    (old @finishers).has(each) or routes.has(Route { mic: each.mic, job: each.job })
+  }
+
   if @allowance == 0s { return }
 
   beginning = routes.filter(route => @has_started(route, routes)).map(route => {
@@ -65,28 +104,46 @@ pub fn Finishing.begin(edit self, language: Language, routes: [Route]) {
 
 // Ends the finishing of those who have gone off air, or are back at work on the new `routes`.
 pub fn Finishing.follow(edit self, room: Room, routes: [Route]) {
-  @keep(@finishers.filter(each => {
+  claim every each in @finishers {
+    (any who in room.on_air { who.mic == each.mic })
+      and not each.is_back_at_work(room, routes)
+      and any was in old @finishers { was.mic == each.mic and was.job == each.job }
+  }
+
+  staying = @finishers.filter(each => {
     room.on_air.any(who => who.mic == each.mic) and not each.is_back_at_work(room, routes)
-  }))
+  })
+
+  @finishers = release_relays(staying, @allowance)
 }
 
 fn Finisher.is_back_at_work(self, room: Room, routes: [Route]) -> Bool {
   room.floor_language() == @language and route_of(routes, @mic)?.job.into == @job.into
 }
 
-pub fn Finishing.end(edit self, mic: Mic) { @keep(@finishers.filter(each => each.mic != mic)) }
-
-pub fn Finishing.pass(edit self, elapsed: Duration) {
-  @keep(@finishers
-    .filter(each => each.time_left > elapsed)
-    .map(each => Finisher { ..each, time_left: each.time_left - elapsed }))
+pub fn Finishing.end(edit self, mic: Mic) {
+  @finishers = release_relays(@finishers.filter(each => each.mic != mic), @allowance)
 }
 
-// Ends everyone else's finishing. A relay has one allowance from when its source stops, and some of
-// that has gone already if the source's time ran out partway through a step.
-fn Finishing.keep(edit self, staying: [Finisher]) {
-  @finishers = staying.map(each => {
+pub fn Finishing.pass(edit self, elapsed: Duration) {
+  proved require elapsed >= 0s
+
+  claim if elapsed == 0s { identical(self, old self) }
+
+  if elapsed == 0s { return }
+
+  staying = @finishers
+    .filter(each => each.time_left > elapsed)
+    .map(each => Finisher { ..each, time_left: each.time_left - elapsed })
+
+  @finishers = release_relays(staying, @allowance)
+}
+
+// A relay whose source isn't `staying` has one allowance from when the source stopped. Some of that
+// has gone already if the source's time ran out partway through a step.
+fn release_relays(staying: [Finisher], allowance: Duration) -> List<Finisher> {
+  staying.map(each => {
     if each.source is none or staying.any(other => each.source == other.mic) { return each }
-    Finisher { ..each, source: none, time_left: min(each.time_left, @allowance) }
+    Finisher { ..each, source: none, time_left: min(each.time_left, allowance) }
   })
 }

@@ -1,6 +1,7 @@
 // The answer that the daemon gets: what everyone should hear.
 
 import ./finishing { Finishing }
+import ./finishing_rules
 import ./language { Interpreter, Language, Languages, Mic }
 import ./prompts { Prompt, Prompts }
 import ./room { Room }
@@ -109,25 +110,188 @@ fn headset(interpreter: Interpreter, room: Room, routes: [Route]) -> Mic? {
   room.floor()
 }
 
+// Whether the channels are those of these routes, with nothing delayed.
+spec fn Plan.has_channels_for(self, routes: [Route]) -> Bool {
+  (every route in routes {
+    route_into(routes, route.job.into) == route and route_of(routes, route.mic) == route
+  })
+    and every channel in Language.all {
+      usual = @channels[Int(channel)]
+      match route_into(routes, channel) {
+        some(route) if route_into(routes, route.job.from) is none => usual == :direct(route.mic)
+        some(route) => usual == :relay(route.mic)
+        none => usual is :unserved(_) or (usual is :floor(mic) and @floor == mic)
+      }
+    }
+}
+
+// Whether the seats are too.
+spec fn Plan.has_seats_for(self, routes: [Route]) -> Bool {
+  (every i, a in @seats, j, b in @seats {
+    if a.mic == b.mic { i == j }
+  })
+    and (every route in routes {
+      any seat in @seats { seat.mic == route.mic }
+    })
+    and every seat in @seats {
+      seat.finishing is none
+        and @floor != seat.mic
+        and seat.job == route_of(routes, seat.mic)?.job
+        and (if seat.job is some(job) {
+          seat.hears == (route_into(routes, job.from)?.mic else @floor)
+        })
+        and (seat.hears == @floor or any route in routes {
+          seat.hears == route.mic and route_into(routes, route.job.from) is none
+        })
+    }
+}
+
 // Gives those who are finishing their channels, and holds back the jobs that have to wait for them.
 pub fn Plan.delay(edit self, routes: [Route], finishing: Finishing) {
+  spec finishers = finishing.finishers
+
+  proved require @has_channels_for(routes) and @has_seats_for(routes)
+  proved require every each in finishers {
+    any seat in @seats { seat.mic == each.mic }
+  }
+
+  // Nobody is played an interpretation of a language that they understand.
+  proved require every each in finishers, seat in @seats, route in routes {
+    if seat.mic == each.mic and seat.hears == route.mic { each.job.from != route.job.from }
+  }
+
+  claim finishing_rules.only_delays(self, old self)
+  claim finishing_rules.plays_each_finisher(self, finishers)
+  claim finishing_rules.shows_each_finisher(self, finishers, finishing.allowance)
+  claim finishing_rules.waits_when_needed(self, old self, finishers)
+  claim finishing_rules.suits_each_headset(self, old self, finishers)
+  claim finishing_rules.plays_only_live_mics(self)
+  claim finishing_rules.has_no_loop(self)
+
   if finishing.finishers.is_empty() { return }
 
-  for language in Language.all {
-    if finishing.on(language) is some(finisher) {
-      @channels[Int(language)] = :finishing(finisher.mic)
-    } else if route_into(routes, language) is some(route)
-        and not finishing.has_started(route, routes) {
-      @channels[Int(language)] = :unserved(:waiting)
+  spec plain = self
+  prove every each in finishers {
+    finishing.of(each.mic) == each and finishing.on(each.job.into) == each
+  }
+
+  prove every route in routes {
+    any seat in @seats { seat.mic == route.mic and seat.job == route.job }
+  }
+
+  prove every route in routes {
+    if finishing.can_be_heard(route) {
+      not finishing_rules.is_held_back(route.mic, plain, finishers)
     }
   }
 
-  for edit seat in @seats {
-    finisher = finishing.of(seat.mic)
-    is_source_held =
-      routes.any(route => seat.hears == route.mic and not finishing.can_be_heard(route))
-    seat.hears = finisher?.source else if is_source_held { @floor } else { seat.hears }
-    seat.finishing =
-      finisher.map(each => Countdown { channel: each.job.into, time_left: each.time_left })
+  prove every route in routes {
+    if not finishing.can_be_heard(route) {
+      finishing_rules.is_held_back(route.mic, plain, finishers)
+    }
   }
+
+  @channels = [
+    @delayed_feed(:english, routes, finishing),
+    @delayed_feed(:french, routes, finishing),
+    @delayed_feed(:indigenous, routes, finishing),
+  ]
+
+  prove finishing_rules.waits_when_needed(self, plain, finishers)
+  prove every route in routes {
+    if route_into(routes, route.job.from) is none and finishing.can_be_heard(route) {
+      @channels[Int(route.job.into)] is :direct(mic) | :finishing(mic) and mic == route.mic
+    }
+  }
+
+  @seats = @seats.map(seat => Seat {
+    ..seat,
+    hears: @delayed_headset(seat, routes, finishing),
+    finishing: finishing.of(seat.mic)
+      .map(each => Countdown { channel: each.job.into, time_left: each.time_left }),
+  })
+
+  prove every seat in @seats {
+    seat.hears == @floor
+      or (any relay in finishers, source in finishers {
+        relay.mic == seat.mic
+          and seat.hears == source.mic
+          and relay.source == source.mic
+          and source.source is none
+          and source.job.from == relay.language
+      })
+      or any route in routes, usual in plain.seats {
+        usual.mic == seat.mic
+          and usual.hears == route.mic
+          and seat.hears == route.mic
+          and route_into(routes, route.job.from) is none
+          and finishing.can_be_heard(route)
+      }
+  }
+
+  prove every seat in @seats, route in routes {
+    if seat.mic == route.mic and route_into(routes, route.job.from) is none {
+      seat.hears == @floor or finishing.of(seat.mic)?.source is not none
+    }
+  }
+
+  prove every a in finishers, b in finishers {
+    if a.source is not none and b.source is not none { a.source == b.source }
+  }
+
+  // A relay's source is finishing directly, so anyone they hear is interpreting some other
+  // language.
+  prove every relay in finishers, seat in @seats {
+    if relay.source == seat.mic and seat.hears != @floor {
+      any route in routes {
+        seat.hears == route.mic
+          and route_into(routes, route.job.from) is none
+          and finishing.can_be_heard(route)
+          and route.job.from != relay.language
+      }
+    }
+  }
+
+  prove every a in finishers, b in finishers {
+    if a.source is not none and b.source is not none { a.language == b.language }
+  }
+
+  prove every relay in finishers, b in @seats, c in @seats {
+    if relay.source == b.mic and b.hears == c.mic { c.hears == @floor }
+  }
+
+  // A direct interpreter who can be heard only hears a source who understands the speaker.
+  prove every route in routes, relay in finishers, seat in @seats {
+    if route_into(routes, route.job.from) is none
+        and finishing.can_be_heard(route)
+        and relay.mic == route.mic
+        and relay.source == seat.mic {
+      seat.hears == @floor
+    }
+  }
+
+  prove every route in routes, b in @seats, c in @seats {
+    if route_into(routes, route.job.from) is none
+        and finishing.can_be_heard(route)
+        and b.mic == route.mic
+        and b.hears == c.mic {
+      c.hears == @floor
+    }
+  }
+}
+
+fn Plan.delayed_feed(self, channel: Language, routes: [Route], finishing: Finishing) -> Feed {
+  if finishing.on(channel) is some(finisher) { return :finishing(finisher.mic) }
+  if route_into(routes, channel) is some(route) and not finishing.has_started(route, routes) {
+    return :unserved(:waiting)
+  }
+
+  @channels[Int(channel)]
+}
+
+fn Plan.delayed_headset(self, seat: Seat, routes: [Route], finishing: Finishing) -> Mic? {
+  if finishing.of(seat.mic)?.source is some(source) { return source }
+
+  is_held_back = routes.any(route => seat.hears == route.mic and not finishing.can_be_heard(route))
+  if is_held_back { @floor } else { seat.hears }
 }

@@ -1,5 +1,6 @@
 // The rules in NOTES.md, as statements about a plan. They only look at what the daemon reported and
-// what it gets back, and use none of the code that makes a plan.
+// what it gets back, and use none of the code that makes a plan. They're about the plan with no
+// allowance, and finishing_rules.stet says how finishing may change that.
 
 import ./event_rules { is_seated }
 import ./fatigue { Fatigue }
@@ -8,7 +9,7 @@ import ./plan { Feed, Plan }
 import ./room { Room }
 import ./routing { Job }
 
-spec fn feed_of(plan: Plan, language: Language) -> Feed { plan.channels[Int(language)] }
+pub spec fn feed_of(plan: Plan, language: Language) -> Feed { plan.channels[Int(language)] }
 
 spec fn is_able(who: Interpreter, from: Language, into: Language) -> Bool {
   from != into and who.understands.has(from) and who.speaks.has(into)

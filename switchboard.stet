@@ -7,6 +7,7 @@ must not panic
 import ./event_rules
 import ./fatigue { Fatigue }
 import ./finishing { Finishing, longest_allowance }
+import ./finishing_rules
 import ./language { Language, Languages, Mic }
 import ./plan { Plan }
 import ./prompts { prompts }
@@ -44,6 +45,14 @@ pub type Switchboard {
         and routing.is_best(@routes, @offered, spoken, @room.on_air)
     }
     none => @routes.is_empty()
+  }
+  // Whoever is finishing is on air, and isn't someone who should be back at work.
+  claim every each in @finishing.finishers {
+    finishing_rules.is_able(each, @offered, @room) and every route in @routes {
+      if route.mic == each.mic and route.job.into == each.job.into {
+        @room.floor_language() != each.language
+      }
+    }
   }
 
 // Begins a meeting in an empty room.
@@ -121,7 +130,14 @@ export fn Switchboard.report(edit self, event: Event) fails Refusal {
     @routes = routing.reroute(@offered, spoken, @room.on_air, @routes, @fatigue)
   }
 
+  prove every each in @finishing.finishers { finishing_rules.is_able(each, @offered, old @room) }
+  prove every a in old @room.on_air, b in @room.on_air {
+    if a.mic == b.mic { a == b }
+  }
+
   @finishing.follow(@room, @routes)
+  prove every each in @finishing.finishers { finishing_rules.is_able(each, @offered, old @room) }
+  prove every each in @finishing.finishers { finishing_rules.is_able(each, @offered, @room) }
 }
 
 // Says how many microseconds have passed since the last call, or since the meeting began. Call it
@@ -134,15 +150,9 @@ export fn Switchboard.pass_time(edit self, elapsed: Duration) fails BadTime {
   claim fails == (elapsed < 0s)
   claim if elapsed <= 0s { identical(self, old self) }
   claim @fatigue.turn == old @fatigue.turn and @fatigue.rest == old @fatigue.rest
-  claim if elapsed > 0s {
+  claim if elapsed > 0s and (old self).plan() returns shown {
     every mic: Mic {
-      fatigue.counts_time(
-        mic,
-        rules.is_at_work((old self).plan(), mic),
-        elapsed,
-        old @fatigue,
-        @fatigue,
-      )
+      fatigue.counts_time(mic, rules.is_at_work(shown, mic), elapsed, old @fatigue, @fatigue)
     }
   }
 
@@ -155,6 +165,14 @@ export fn Switchboard.pass_time(edit self, elapsed: Duration) fails BadTime {
     @live_routes().map(route => route.mic)
   }
 
+  prove every mic in working {
+    any route in @live_routes() { route.mic == mic }
+  }
+
+  prove if @plan() returns shown {
+    every mic: Mic { rules.is_at_work(shown, mic) == working.has(mic) }
+  }
+
   @fatigue.pass(elapsed, working)
   @finishing.pass(elapsed)
 }
@@ -162,6 +180,24 @@ export fn Switchboard.pass_time(edit self, elapsed: Duration) fails BadTime {
 // Returns what each channel and each interpreter should hear now. The plan is a copy, which later
 // calls don't change.
 export fn Switchboard.plan(self) -> Plan {
+  spec plain = @plan_without_allowance()
+  spec finishers = @finishing.finishers
+
+  claim finishing_rules.only_delays(result, plain)
+  claim finishing_rules.has_no_loop(result)
+  claim finishing_rules.plays_only_live_mics(result)
+  claim finishing_rules.suits_each_headset(result, plain, finishers)
+  claim finishing_rules.plays_each_finisher(result, finishers)
+  claim finishing_rules.shows_each_finisher(result, finishers, @finishing.allowance)
+  claim finishing_rules.waits_when_needed(result, plain, finishers)
+
+  // The seats show the jobs that `report` and `pass_time` go by.
+  claim rules.shows_the_room(result, @room)
+  claim every seat in result.seats { seat.job == routing.route_of(@live_routes(), seat.mic)?.job }
+  claim every route in @live_routes() {
+    any seat in result.seats { seat.mic == route.mic and seat.job == route.job }
+  }
+
   var delayed = @plan_without_allowance()
   delayed.delay(@live_routes(), @finishing)
   delayed
