@@ -1,6 +1,7 @@
 // Who is finishing a sentence, after the language that they were interpreting has left the floor.
 // Routing knows nothing of this, so finishing can only delay a job.
 
+import ./finishing_rules
 import ./language { Language, Mic }
 import ./room { Room }
 import ./routing { Job, Route, route_into, route_of }
@@ -69,59 +70,115 @@ pub fn Finishing.can_be_heard(self, direct: Route) -> Bool {
   }
 }
 
+// Whether each route has its own interpreter and channel, and comes from the language or from a
+// direct route.
+pub spec fn are_routes_for(language: Language, routes: [Route]) -> Bool {
+  routes.size <= 2
+    and (every i, a in routes, j, b in routes {
+      if a.mic == b.mic or a.job.into == b.job.into { i == j }
+    })
+    and every route in routes {
+      route.job.into != language and match route_into(routes, route.job.from) {
+        some(source) => source.job.from == language
+        none => route.job.from == language
+      }
+    }
+}
+
+// Whether `after` has those who are finishing now, and a finisher for each job that has started.
+pub spec fn Finishing.begins_as(
+  self,
+  language: Language,
+  routes: [Route],
+  after: [Finisher],
+) -> Bool {
+  (every each in @finishers { after.has(each) })
+    and (every route in routes {
+      if @allowance > 0s and @has_started(route, routes) {
+        after.has(finisher_for(route, language, routes, @allowance))
+      }
+    })
+    and every each in after {
+      @finishers.has(each) or any route in routes {
+        @has_started(route, routes) and each == finisher_for(route, language, routes, @allowance)
+      }
+    }
+}
+
 // Lets everyone who was interpreting a language finish it. The `routes` are those that it had.
 pub fn Finishing.begin(edit self, language: Language, routes: [Route]) {
-  proved require routes.size <= 2 and every i, a in routes, j, b in routes {
-    if a.mic == b.mic or a.job.into == b.job.into { i == j }
-  }
-
-  proved require every route in routes {
-    route.job.into != language and match route_into(routes, route.job.from) {
-      some(source) => source.job.from == language
-      none => route.job.from == language
-    }
-  }
+  proved require are_routes_for(language, routes)
 
   // So a relay that has started has a source who begins finishing with it.
   proved require every each in @finishers, route in routes {
     if route.mic == each.mic and route.job.into == each.job.into { each.language != language }
   }
 
+  claim (old self).begins_as(language, routes, @finishers)
   claim every each in @finishers {
-    (old @finishers).has(each) or routes.has(Route { mic: each.mic, job: each.job })
+    (old @finishers).has(each)
+      or (each.language == language and routes.has(Route { mic: each.mic, job: each.job }))
+  }
+
+  claim every each in @finishers, source in old @finishers {
+    if each.source == source.mic { (old @finishers).has(each) }
   }
 
   if @allowance == 0s { return }
 
-  beginning = routes.filter(route => @has_started(route, routes)).map(route => {
-    source = route_into(routes, route.job.from)?.mic
-    time_left = if source is none { @allowance } else { @allowance * 2 }
-    Finisher { mic: route.mic, job: route.job, language, source, time_left }
-  })
+  started = routes.filter(route => @has_started(route, routes))
+  allowance = @allowance
+  @finishers.append(started.map(route => finisher_for(route, language, routes, allowance)))
+}
 
-  @finishers.append(beginning)
+pub fn finisher_for(
+  route: Route,
+  language: Language,
+  routes: [Route],
+  allowance: Duration,
+) -> Finisher {
+  source = route_into(routes, route.job.from)?.mic
+  time_left = if source is none { allowance } else { allowance * 2 }
+  Finisher { mic: route.mic, job: route.job, language, source, time_left }
+}
+
+// Whether `after` has just those who stay, with their time.
+pub spec fn Finishing.follows_as(self, room: Room, routes: [Route], after: [Finisher]) -> Bool {
+  (every each in after {
+    any was in @finishers { was.mic == each.mic and was.job == each.job }
+  })
+    and every was in @finishers {
+      if was.stays(room, routes) {
+        finishing_rules.goes_on(was, @allowance, after)
+      } else {
+        not finishing_rules.is_finishing(after, was.mic)
+      }
+    }
 }
 
 // Ends the finishing of those who have gone off air, or are back at work on the new `routes`.
 pub fn Finishing.follow(edit self, room: Room, routes: [Route]) {
-  claim every each in @finishers {
-    (any who in room.on_air { who.mic == each.mic })
-      and not each.is_back_at_work(room, routes)
-      and any was in old @finishers { was.mic == each.mic and was.job == each.job }
-  }
+  claim (old self).follows_as(room, routes, @finishers)
+  claim every each in @finishers { each.stays(room, routes) }
 
-  staying = @finishers.filter(each => {
-    room.on_air.any(who => who.mic == each.mic) and not each.is_back_at_work(room, routes)
-  })
-
-  @finishers = release_relays(staying, @allowance)
+  @finishers = release_relays(@finishers.filter(each => each.stays(room, routes)), @allowance)
 }
 
-fn Finisher.is_back_at_work(self, room: Room, routes: [Route]) -> Bool {
-  room.floor_language() == @language and route_of(routes, @mic)?.job.into == @job.into
+pub fn Finisher.stays(self, room: Room, routes: [Route]) -> Bool {
+  is_back_at_work =
+    room.floor_language() == @language and route_of(routes, @mic)?.job.into == @job.into
+  room.on_air.any(who => who.mic == @mic) and not is_back_at_work
 }
 
 pub fn Finishing.end(edit self, mic: Mic) {
+  claim every each in @finishers {
+    each.mic != mic and finishing_rules.is_finishing(old @finishers, each.mic)
+  }
+
+  claim every was in old @finishers {
+    was.mic == mic or finishing_rules.goes_on(was, @allowance, @finishers)
+  }
+
   @finishers = release_relays(@finishers.filter(each => each.mic != mic), @allowance)
 }
 
@@ -129,6 +186,7 @@ pub fn Finishing.pass(edit self, elapsed: Duration) {
   proved require elapsed >= 0s
 
   claim if elapsed == 0s { identical(self, old self) }
+  claim finishing_rules.counts_down(elapsed, old @finishers, @finishers)
 
   if elapsed == 0s { return }
 

@@ -4,7 +4,8 @@
 import ./finishing { Finisher }
 import ./language { Language, Languages, Mic }
 import ./plan { Feed, Plan }
-import ./room { Room }
+import ./room { Event, Room }
+import ./routing { Route }
 import ./rules { feed_of }
 
 // Rule 8. Jobs, prompts and the pause never differ, and nothing does while nobody is finishing.
@@ -72,7 +73,7 @@ pub spec fn shows_each_finisher(plan: Plan, finishers: [Finisher], allowance: Du
   }
 }
 
-spec fn is_finishing(finishers: [Finisher], mic: Mic) -> Bool {
+pub spec fn is_finishing(finishers: [Finisher], mic: Mic) -> Bool {
   any each in finishers { each.mic == mic }
 }
 
@@ -123,6 +124,99 @@ pub spec fn suits_each_headset(plan: Plan, plain: Plan, finishers: [Finisher]) -
       } else {
         seat.hears == usual.hears
       }
+    }
+  }
+}
+
+// The rest say who is finishing after an accepted event or some time, given who was before.
+
+// Returns the language that left the floor, if one did.
+pub spec fn language_that_left(before: Room, after: Room) -> Language? {
+  language = try before.declared.get(try before.speakers.last())
+  if has_floor(language, after) { none } else { language }
+}
+
+spec fn has_floor(language: Language, room: Room) -> Bool {
+  room.speakers.last() is some(mic) and room.declared.get(mic) == language
+}
+
+// Everyone who was `shown` at work on a channel begins finishing there, and nobody else begins.
+pub spec fn begins_rightly(
+  shown: Plan,
+  left: Language?,
+  allowance: Duration,
+  before: [Finisher],
+  after: [Finisher],
+) -> Bool {
+  (every channel in Language.all {
+    if left is not none and allowance > 0s and feed_of(shown, channel) is :direct(_) | :relay(_) {
+      any now in after {
+        now.job.into == channel and is_new(now, shown, left, allowance)
+      }
+    }
+  })
+    and every now in after {
+      is_finishing(before, now.mic) or is_new(now, shown, left, allowance)
+    }
+}
+
+// A direct interpreter begins with one allowance. A relay begins with two, and keeps their source.
+pub spec fn is_new(now: Finisher, shown: Plan, left: Language?, allowance: Duration) -> Bool {
+  left == now.language and match feed_of(shown, now.job.into) {
+    :direct(mic) => now.mic == mic and now.source is none and now.time_left == allowance
+    :relay(mic) => {
+      now.mic == mic
+        and now.time_left == allowance * 2
+        and feed_of(shown, now.job.from) is :direct(source) | :finishing(source)
+        and now.source == source
+    }
+    else => false
+  }
+}
+
+// Rule 7. An event ends a finishing in just three ways. The fourth is by time.
+pub spec fn ends_rightly(
+  event: Event,
+  room: Room,
+  routes: [Route],
+  allowance: Duration,
+  before: [Finisher],
+  after: [Finisher],
+) -> Bool {
+  every was in before {
+    if is_ended(was, event, room, routes) {
+      not is_finishing(after, was.mic)
+    } else {
+      goes_on(was, allowance, after)
+    }
+  }
+}
+
+// A finishing stays as it was, except that a relay has one allowance from when their source stops.
+pub spec fn goes_on(was: Finisher, allowance: Duration, after: [Finisher]) -> Bool {
+  if was.source is some(source) and not is_finishing(after, source) {
+    after.has(Finisher { ..was, source: none, time_left: allowance })
+  } else {
+    after.has(was)
+  }
+}
+
+pub spec fn is_ended(was: Finisher, event: Event, room: Room, routes: [Route]) -> Bool {
+  (event is :finished(mic) | :interpreter_off(mic) | :left(mic) and mic == was.mic)
+    or (has_floor(was.language, room)
+      and any route in routes { route.mic == was.mic and route.job.into == was.job.into })
+}
+
+// Rules 7 and 8. Time ends a finishing exactly when it runs out, and begins none.
+pub spec fn counts_down(elapsed: Duration, before: [Finisher], after: [Finisher]) -> Bool {
+  (every now in after { is_finishing(before, now.mic) }) and every was in before {
+    time_left = was.time_left - elapsed
+    if time_left <= 0s {
+      not is_finishing(after, was.mic)
+    } else if was.source is some(source) and not is_finishing(after, source) {
+      after.has(Finisher { ..was, source: none, time_left })
+    } else {
+      after.has(Finisher { ..was, time_left })
     }
   }
 }

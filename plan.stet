@@ -146,6 +146,24 @@ spec fn Plan.has_seats_for(self, routes: [Route]) -> Bool {
     }
 }
 
+// Whether the channels show an interpreter at work exactly where a job has started.
+pub spec fn Plan.shows_started(self, routes: [Route], finishing: Finishing) -> Bool {
+  every channel in Language.all {
+    feed = @channels[Int(channel)]
+    match route_into(routes, channel) {
+      some(route) if finishing.has_started(route, routes) => {
+        feed
+          == if route_into(routes, route.job.from) is none {
+            :direct(route.mic)
+          } else {
+            :relay(route.mic)
+          }
+      }
+      else => feed is not :direct(_) | :relay(_)
+    }
+  }
+}
+
 // Gives those who are finishing their channels, and holds back the jobs that have to wait for them.
 pub fn Plan.delay(edit self, routes: [Route], finishing: Finishing) {
   spec finishers = finishing.finishers
@@ -167,6 +185,7 @@ pub fn Plan.delay(edit self, routes: [Route], finishing: Finishing) {
   claim finishing_rules.suits_each_headset(self, old self, finishers)
   claim finishing_rules.plays_only_live_mics(self)
   claim finishing_rules.has_no_loop(self)
+  claim @shows_started(routes, finishing)
 
   if finishing.finishers.is_empty() { return }
 

@@ -7,6 +7,7 @@ must not panic
 import ./event_rules
 import ./fatigue { Fatigue }
 import ./finishing { Finishing, longest_allowance }
+import ./finishing_proofs
 import ./finishing_rules
 import ./language { Language, Languages, Mic }
 import ./plan { Plan }
@@ -60,7 +61,10 @@ export fn Switchboard.new(settings: Settings) -> Switchboard fails BadTime {
   claim fails
     == (settings.turn <= 0s or settings.rest <= 0s or not (0 <= settings.allowance <= 60_000_000))
   claim if succeeds { result.finishing.allowance.micros() == settings.allowance }
-  claim if succeeds { event_rules.is_empty(result.room) }
+  claim if succeeds {
+    event_rules.is_empty(result.room) and result.finishing.finishers.is_empty()
+  }
+
   claim if succeeds {
     result.fatigue.turn == settings.turn
       and result.fatigue.rest == settings.rest
@@ -107,7 +111,27 @@ export fn Switchboard.report(edit self, event: Event) fails Refusal {
 
   claim if event is :finished(_) { @routes == old @routes }
 
-  // No event changes the meeting's channels, or how tired anyone is.
+  spec allowance = old @finishing.allowance
+  spec were_finishing = old @finishing.finishers
+
+  claim if succeeds and (old self).plan() returns shown {
+    finishing_rules.begins_rightly(
+      shown,
+      finishing_rules.language_that_left(old @room, @room),
+      allowance,
+      were_finishing,
+      @finishing.finishers,
+    )
+  }
+
+  claim if succeeds {
+    finishing_rules.ends_rightly(
+      event, @room, @routes, allowance, were_finishing, @finishing.finishers,
+    )
+  }
+
+  // No event changes the meeting's channels, its allowance, or how tired anyone is.
+  claim @finishing.allowance == old @finishing.allowance
   claim identical(self, Switchboard {
     ..old self,
     room: @room,
@@ -122,22 +146,46 @@ export fn Switchboard.report(edit self, event: Event) fails Refusal {
     return
   }
 
+  spec left = finishing_rules.language_that_left(old @room, @room)
+  prove left == if @room.floor_language() != had_floor { had_floor } else { none }
   if had_floor is some(language) and @room.floor_language() != language {
     @finishing.begin(language, @routes)
+    proof finishing_proofs.the_started_begin(
+      (old self).plan(),
+      language,
+      @routes,
+      old @finishing,
+      @finishing,
+    )
   }
 
   if @room.last_spoken is some(spoken) {
     @routes = routing.reroute(@offered, spoken, @room.on_air, @routes, @fatigue)
   }
 
-  prove every each in @finishing.finishers { finishing_rules.is_able(each, @offered, old @room) }
-  prove every a in old @room.on_air, b in @room.on_air {
-    if a.mic == b.mic { a == b }
-  }
-
+  spec begun = @finishing
+  prove every each in begun.finishers { finishing_rules.is_able(each, @offered, old @room) }
   @finishing.follow(@room, @routes)
-  prove every each in @finishing.finishers { finishing_rules.is_able(each, @offered, old @room) }
-  prove every each in @finishing.finishers { finishing_rules.is_able(each, @offered, @room) }
+  proof finishing_proofs.those_who_stay_are_able(
+    event,
+    @offered,
+    old @room,
+    @room,
+    @routes,
+    begun,
+    @finishing,
+  )
+  proof finishing_proofs.only_the_ended_stop(
+    event,
+    @room,
+    @routes,
+    old @finishing,
+    begun,
+    @finishing,
+  )
+  prove if (old self).plan() returns shown {
+    finishing_rules.begins_rightly(shown, left, allowance, were_finishing, @finishing.finishers)
+  }
 }
 
 // Says how many microseconds have passed since the last call, or since the meeting began. Call it
@@ -146,6 +194,11 @@ export fn Switchboard.report(edit self, event: Event) fails Refusal {
 export fn Switchboard.pass_time(edit self, elapsed: Duration) fails BadTime {
   // Rule 6. Time alone takes nobody's job.
   claim identical(self, Switchboard { ..old self, fatigue: @fatigue, finishing: @finishing })
+
+  claim @finishing.allowance == old @finishing.allowance
+  claim if succeeds {
+    finishing_rules.counts_down(elapsed, old @finishing.finishers, @finishing.finishers)
+  }
 
   claim fails == (elapsed < 0s)
   claim if elapsed <= 0s { identical(self, old self) }
@@ -193,6 +246,7 @@ export fn Switchboard.plan(self) -> Plan {
 
   // The seats show the jobs that `report` and `pass_time` go by.
   claim rules.shows_the_room(result, @room)
+  claim result.shows_started(@live_routes(), @finishing)
   claim every seat in result.seats { seat.job == routing.route_of(@live_routes(), seat.mic)?.job }
   claim every route in @live_routes() {
     any seat in result.seats { seat.mic == route.mic and seat.job == route.job }
