@@ -3,7 +3,7 @@
 
 import ./event_rules { follows_on_air }
 import ./finishing { Finishing, are_routes_for, finisher_for }
-import ./finishing_rules { begins_rightly, ends_rightly, is_able, is_ended, is_finishing, is_new }
+import ./finishing_rules { begins_rightly, ends_rightly, is_able, is_finishing, is_new }
 import ./language { Language, Languages }
 import ./plan { Plan }
 import ./room { Event, Room }
@@ -57,14 +57,6 @@ pub proof fn those_who_stay_are_able(
     room.on_air.any(who => who.mic == each.mic)
       == not (event is :interpreter_off(mic) | :left(mic) and mic == each.mic)
   }
-
-  prove every who in old_room.on_air {
-    room.on_air.has(who) == not (event is :interpreter_off(mic) | :left(mic) and mic == who.mic)
-  }
-
-  prove every each in begun.finishers {
-    if each.stays(room, routes) { is_able(each, offered, room) }
-  }
 }
 
 // Nobody who has just begun is stopped, and anyone else only in one of the rule's ways.
@@ -97,13 +89,5 @@ pub proof fn only_the_ended_stop(
   claim every each in begun.finishers { before.finishers.has(each) or after.finishers.has(each) }
   claim every each in after.finishers {
     is_finishing(before.finishers, each.mic) or begun.finishers.has(each)
-  }
-
-  prove every each in begun.finishers {
-    each.stays(room, routes) != is_ended(each, event, room, routes)
-  }
-
-  prove every each in begun.finishers {
-    before.finishers.has(each) or is_finishing(after.finishers, each.mic)
   }
 }

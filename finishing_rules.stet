@@ -201,7 +201,7 @@ pub spec fn goes_on(was: Finisher, allowance: Duration, after: [Finisher]) -> Bo
   }
 }
 
-pub spec fn is_ended(was: Finisher, event: Event, room: Room, routes: [Route]) -> Bool {
+spec fn is_ended(was: Finisher, event: Event, room: Room, routes: [Route]) -> Bool {
   (event is :finished(mic) | :interpreter_off(mic) | :left(mic) and mic == was.mic)
     or (has_floor(was.language, room)
       and any route in routes { route.mic == was.mic and route.job.into == was.job.into })

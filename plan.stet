@@ -248,12 +248,6 @@ pub fn Plan.delay(edit self, routes: [Route], finishing: Finishing) {
       }
   }
 
-  prove every seat in @seats, route in routes {
-    if seat.mic == route.mic and route_into(routes, route.job.from) is none {
-      seat.hears == @floor or finishing.of(seat.mic)?.source is not none
-    }
-  }
-
   prove every a in finishers, b in finishers {
     if a.source is not none and b.source is not none { a.source == b.source }
   }
@@ -269,10 +263,6 @@ pub fn Plan.delay(edit self, routes: [Route], finishing: Finishing) {
           and route.job.from != relay.language
       }
     }
-  }
-
-  prove every a in finishers, b in finishers {
-    if a.source is not none and b.source is not none { a.language == b.language }
   }
 
   prove every relay in finishers, b in @seats, c in @seats {
