@@ -1,5 +1,6 @@
-// Lemmas that take `Switchboard.report` from what each step of finishing does to what the rules
-// ask. In them, `begun` is who's finishing once the event's new finishers have been added.
+// Lemmas that lead from what the code does to what finishing_rules.stet asks. In them, `plain` is
+// the plan with no allowance, and `begun` is who's finishing once the event's new finishers have
+// been added.
 
 import ./event_rules { follows_on_air }
 import ./finishing { Finishing, are_routes_for, finisher_for }
@@ -89,5 +90,119 @@ pub proof fn only_the_ended_stop(
   claim every each in begun.finishers { before.finishers.has(each) or after.finishers.has(each) }
   claim every each in after.finishers {
     is_finishing(before.finishers, each.mic) or begun.finishers.has(each)
+  }
+}
+
+// The code's test of who can be heard agrees with the rule's.
+pub proof fn the_held_back_go_unheard(plain: Plan, routes: [Route], finishing: Finishing) {
+  spec finishers = finishing.finishers
+
+  require plain.has_channels_for(routes) and plain.has_seats_for(routes)
+
+  claim every route in routes {
+    any seat in plain.seats { seat.mic == route.mic and seat.job == route.job }
+  }
+
+  claim every route in routes {
+    if finishing.can_be_heard(route) {
+      not finishing_rules.is_held_back(route.mic, plain, finishers)
+    }
+  }
+
+  claim every route in routes {
+    if not finishing.can_be_heard(route) {
+      finishing_rules.is_held_back(route.mic, plain, finishers)
+    }
+  }
+}
+
+// Rule 1. The longest chains pass through one finishing relay and one direct interpreter.
+pub proof fn headsets_reach_the_floor(
+  plan: Plan,
+  plain: Plan,
+  routes: [Route],
+  finishing: Finishing,
+) {
+  spec finishers = finishing.finishers
+
+  require plain.has_channels_for(routes) and plain.has_seats_for(routes)
+  require every each in finishers, seat in plain.seats, route in routes {
+    if seat.mic == each.mic and seat.hears == route.mic { each.job.from != route.job.from }
+  }
+
+  require plan.floor == plain.floor and every seat in plan.seats {
+    any usual in plain.seats {
+      usual.mic == seat.mic and seat.hears == plain.delayed_headset(usual, routes, finishing)
+    }
+  }
+
+  claim finishing_rules.has_no_loop(plan)
+  claim every seat in plan.seats {
+    seat.hears == plan.floor
+      or (any source in finishers { seat.hears == source.mic })
+      or any route in routes {
+        seat.hears == route.mic
+          and route_into(routes, route.job.from) is none
+          and finishing.can_be_heard(route)
+      }
+  }
+
+  prove every each in finishers { finishing.of(each.mic) == each }
+  prove every seat in plan.seats {
+    seat.hears == plan.floor
+      or (any relay in finishers, source in finishers {
+        relay.mic == seat.mic
+          and seat.hears == source.mic
+          and relay.source == source.mic
+          and source.source is none
+          and source.job.from == relay.language
+      })
+      or any route in routes, usual in plain.seats {
+        usual.mic == seat.mic
+          and usual.hears == route.mic
+          and seat.hears == route.mic
+          and route_into(routes, route.job.from) is none
+          and finishing.can_be_heard(route)
+      }
+  }
+
+  prove every a in finishers, b in finishers {
+    if a.source is not none and b.source is not none { a.source == b.source }
+  }
+
+  // A relay's source is finishing directly, so anyone they hear is interpreting some other
+  // language.
+  prove every relay in finishers, seat in plan.seats {
+    if relay.source == seat.mic and seat.hears != plan.floor {
+      any route in routes {
+        seat.hears == route.mic
+          and route_into(routes, route.job.from) is none
+          and finishing.can_be_heard(route)
+          and route.job.from != relay.language
+      }
+    }
+  }
+
+  prove every relay in finishers, b in plan.seats, c in plan.seats {
+    if relay.source == b.mic and b.hears == c.mic { c.hears == plan.floor }
+  }
+
+  // A direct interpreter who can be heard only hears a source who understands the speaker.
+  prove every route in routes, relay in finishers, seat in plan.seats {
+    if route_into(routes, route.job.from) is none
+        and finishing.can_be_heard(route)
+        and relay.mic == route.mic
+        and relay.source == seat.mic {
+      seat.hears == plan.floor
+    }
+  }
+
+  prove every route in routes, b in plan.seats, c in plan.seats {
+    if route_into(routes, route.job.from) is none
+        and finishing.can_be_heard(route)
+        and b.mic == route.mic
+        and b.hears == c.mic {
+      c.hears == plan.floor
+    }
   }
 }

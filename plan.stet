@@ -1,6 +1,7 @@
 // The answer that the daemon gets: what everyone should hear.
 
 import ./finishing { Finishing }
+import ./finishing_proofs
 import ./finishing_rules
 import ./language { Interpreter, Language, Languages, Mic }
 import ./prompts { Prompt, Prompts }
@@ -111,7 +112,7 @@ fn headset(interpreter: Interpreter, room: Room, routes: [Route]) -> Mic? {
 }
 
 // Whether the channels are those of these routes, with nothing delayed.
-spec fn Plan.has_channels_for(self, routes: [Route]) -> Bool {
+pub spec fn Plan.has_channels_for(self, routes: [Route]) -> Bool {
   (every route in routes {
     route_into(routes, route.job.into) == route and route_of(routes, route.mic) == route
   })
@@ -126,7 +127,7 @@ spec fn Plan.has_channels_for(self, routes: [Route]) -> Bool {
 }
 
 // Whether the seats are too.
-spec fn Plan.has_seats_for(self, routes: [Route]) -> Bool {
+pub spec fn Plan.has_seats_for(self, routes: [Route]) -> Bool {
   (every i, a in @seats, j, b in @seats {
     if a.mic == b.mic { i == j }
   })
@@ -194,22 +195,7 @@ pub fn Plan.delay(edit self, routes: [Route], finishing: Finishing) {
     finishing.of(each.mic) == each and finishing.on(each.job.into) == each
   }
 
-  prove every route in routes {
-    any seat in @seats { seat.mic == route.mic and seat.job == route.job }
-  }
-
-  prove every route in routes {
-    if finishing.can_be_heard(route) {
-      not finishing_rules.is_held_back(route.mic, plain, finishers)
-    }
-  }
-
-  prove every route in routes {
-    if not finishing.can_be_heard(route) {
-      finishing_rules.is_held_back(route.mic, plain, finishers)
-    }
-  }
-
+  proof finishing_proofs.the_held_back_go_unheard(plain, routes, finishing)
   @channels = [
     @delayed_feed(:english, routes, finishing),
     @delayed_feed(:french, routes, finishing),
@@ -230,63 +216,7 @@ pub fn Plan.delay(edit self, routes: [Route], finishing: Finishing) {
       .map(each => Countdown { channel: each.job.into, time_left: each.time_left }),
   })
 
-  prove every seat in @seats {
-    seat.hears == @floor
-      or (any relay in finishers, source in finishers {
-        relay.mic == seat.mic
-          and seat.hears == source.mic
-          and relay.source == source.mic
-          and source.source is none
-          and source.job.from == relay.language
-      })
-      or any route in routes, usual in plain.seats {
-        usual.mic == seat.mic
-          and usual.hears == route.mic
-          and seat.hears == route.mic
-          and route_into(routes, route.job.from) is none
-          and finishing.can_be_heard(route)
-      }
-  }
-
-  prove every a in finishers, b in finishers {
-    if a.source is not none and b.source is not none { a.source == b.source }
-  }
-
-  // A relay's source is finishing directly, so anyone they hear is interpreting some other
-  // language.
-  prove every relay in finishers, seat in @seats {
-    if relay.source == seat.mic and seat.hears != @floor {
-      any route in routes {
-        seat.hears == route.mic
-          and route_into(routes, route.job.from) is none
-          and finishing.can_be_heard(route)
-          and route.job.from != relay.language
-      }
-    }
-  }
-
-  prove every relay in finishers, b in @seats, c in @seats {
-    if relay.source == b.mic and b.hears == c.mic { c.hears == @floor }
-  }
-
-  // A direct interpreter who can be heard only hears a source who understands the speaker.
-  prove every route in routes, relay in finishers, seat in @seats {
-    if route_into(routes, route.job.from) is none
-        and finishing.can_be_heard(route)
-        and relay.mic == route.mic
-        and relay.source == seat.mic {
-      seat.hears == @floor
-    }
-  }
-
-  prove every route in routes, b in @seats, c in @seats {
-    if route_into(routes, route.job.from) is none
-        and finishing.can_be_heard(route)
-        and b.mic == route.mic
-        and b.hears == c.mic {
-      c.hears == @floor
-    }
-  }
+  proof finishing_proofs.headsets_reach_the_floor(self, plain, routes, finishing)
 }
 
 fn Plan.delayed_feed(self, channel: Language, routes: [Route], finishing: Finishing) -> Feed {
@@ -298,7 +228,7 @@ fn Plan.delayed_feed(self, channel: Language, routes: [Route], finishing: Finish
   @channels[Int(channel)]
 }
 
-fn Plan.delayed_headset(self, seat: Seat, routes: [Route], finishing: Finishing) -> Mic? {
+pub fn Plan.delayed_headset(self, seat: Seat, routes: [Route], finishing: Finishing) -> Mic? {
   if finishing.of(seat.mic)?.source is some(source) { return source }
 
   is_held_back = routes.any(route => seat.hears == route.mic and not finishing.can_be_heard(route))
