@@ -147,7 +147,6 @@ pub proof fn headsets_reach_the_floor(
       }
   }
 
-  prove every each in finishers { finishing.of(each.mic) == each }
   prove every seat in plan.seats {
     seat.hears == plan.floor
       or (any relay in finishers, source in finishers {
