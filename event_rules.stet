@@ -18,12 +18,8 @@ pub spec fn refusal(room: Room, event: Event) -> Refusal? {
       if room.speakers.has(who.mic) { return :mic_is_on_floor }
       if can_interpret(who) { none } else { :no_language_pair }
     }
-    :left(mic) | :interpreter_on(mic) | :interpreter_off(mic) | :finished(mic) => if is_seated(
-      room, mic,
-    ) {
-      none
-    } else {
-      :not_joined
+    :left(mic) | :interpreter_on(mic) | :interpreter_off(mic) | :finished(mic) => {
+      if is_seated(room, mic) { none } else { :not_joined }
     }
   }
 }
