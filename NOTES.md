@@ -1,10 +1,10 @@
 # Notes
 
 ## Open questions
-- **Is a relay interpreter "back at work" if their new source has to wait?** Say the Elder takes the floor again, Anne's job is still French, but English has gone to Ida's partner while Ida finishes on it. We take it that Anne's finishing ends, and that her job then waits for its source like any relay. So French is unserved until Ida stops, and misses the end of her sentence. The alternative is for Anne to go on finishing until her job can start.
+- **What should someone hear if their chosen channel would bring their own voice back?** An interpreter can be finishing with no job, as everyone who finishes is under an undeclared microphone. They may have chosen the channel that they're finishing on, or that of a relay who still hears them, or two of them may have chosen each other's. The ticket would play those choices, but rule 1 outranks it. So we play what they'd hear with no choice, for as long as there would be a loop. The alternative is simpler, but departs further from the ticket: to play no choice while someone is finishing.
 
 ## Rules that must always hold
-1. An interpreter never hears their own output, directly or through a relay, even while people finish.
+1. An interpreter never hears their own output, directly or through a relay, even while people finish, and whatever channel anyone has chosen.
 2. Each language channel has exactly one source, or is reported as unserved, even while people finish.
 3. When jobs are given out, a direct interpretation is always chosen over a relay when one is available. The job may have to wait.
 4. Listeners get their channel's language, from someone who understands the source, and who hears it unless they're finishing. A microphone that's off is never heard.
@@ -12,6 +12,8 @@
 6. A tired interpreter is prompted to swap, but is never cut off for being tired.
 7. An interpreter who's finishing is heard on the channel that they were on, and on no other, until it ends in one of the four ways below.
 8. Finishing only delays. It lasts two allowances at most, and whenever nobody is finishing, the plan is the one that the meeting would have with no allowance.
+9. A choice of channel affects only headsets. Channels, jobs, prompts, finishing and the request to pause are as they would be if nobody had chosen.
+10. Anyone who has a job, or has no choice, hears what they would if nobody had chosen.
 
 ## Other rules
 The floor:
@@ -33,7 +35,7 @@ Interpreters:
 - While the language stays the same, a direct interpreter is only moved off their channel if that serves another, ends a relay or spares someone who's tired. A vacant channel goes to the free interpreter who has been on air longest. One who stopped work and is still tired only gets a channel if the others would serve fewer or need a relay.
 - When the language changes, a new channel is vacant like any other. So a partner who has rested with their microphone on can get it with no handover.
 - If only one of two channels can be served directly, it's the one that gives more coverage, then the one that needs nobody tired, then the one whose interpreter can carry on, and then the first of English, French and the Indigenous language.
-- An interpreter who doesn't understand the speaker hears a direct interpretation that they do understand, or else the floor. If there are two, it's the first in the order of the channels. That holds while they rest too.
+- An interpreter who doesn't understand the speaker hears a direct interpretation that they do understand, or else the floor. If there are two, it's the first in the order of the channels. That holds while they rest too, unless their choice of channel is being played.
 - A microphone can't be the floor's and an interpreter's at once. To change an interpreter's languages, they leave and join again.
 
 Finishing:
@@ -42,10 +44,19 @@ Finishing:
 - A job that starts during a silence has nothing to finish when another language follows, since no language leaves the floor then.
 - A direct interpreter has one allowance. A relay interpreter hears their source until the source stops finishing, for whatever reason, and has one allowance from then. Their time left includes their source's. Time runs through silences, and a further change of language neither restarts nor shortens it.
 - Finishing ends in four ways: the time left reaches zero; the interpreter presses "finished"; they switch off or leave; or the language that they're finishing has the floor again and their job is on the same channel, whichever of those two comes last.
+- That last way ends a relay interpreter's finishing even if their job must then wait for its source. Their channel waits too, and misses the end of the old sentence.
 - "Finished" changes nothing if the interpreter isn't finishing, and is refused at an empty seat.
 - A job starts when its interpreter isn't finishing and nobody is finishing on its channel. A relay also needs a source who can be heard, and waits again if it's given one who can't. Until then the channel is unserved as waiting, unless someone is finishing on it.
-- An interpreter can't be heard in a headset, other than by their finishing relay, if they aren't yet on their job's channel or are finishing a language other than the last declared one to have the floor. Whoever would hear them hears the floor meanwhile, even if they understand another direct channel.
+- An interpreter can't be heard in a headset, other than by their finishing relay or by a choice of their channel, if they aren't yet on their job's channel or are finishing a language other than the last declared one to have the floor. Whoever would hear them hears the floor meanwhile, even if they understand another direct channel.
 - Work, tiredness, prompts and the request to pause go by the jobs, as they would with no allowance. So a channel that's finishing can hide the reason for a pause.
+
+Listening to a channel:
+- An interpreter may choose one of the meeting's channels, change that choice, or clear it. They needn't be on air, or understand the channel's language.
+- While they have no job, their headset plays what that channel's listeners hear: the speaker, or an interpreter who is direct, relaying or finishing. Nobody has a job under an undeclared microphone, so choices are played then too.
+- They hear what they would with no choice while the channel is unserved, while they have a job, even one that's waiting, and while they're a relay who's still hearing their finishing source.
+- So do they if the channel would bring their own output back, through any chain of headsets. If several choices would only make a loop together, whoever joined last goes without.
+- Their seat shows the choice, even while it isn't being played. Nobody has one on joining, and it lasts until they change it, clear it or leave.
+- Choosing and clearing are refused at an empty seat. Otherwise, choosing a channel that the meeting doesn't have is refused, and the old choice stays. Repeating a choice, or clearing when there's none, changes nothing.
 
 Tiredness and prompts:
 - The daemon sets the length of a turn and of a rest. An interpreter is tired once they've worked a turn.

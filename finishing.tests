@@ -203,7 +203,8 @@ test "a finishing goes on when its language is back, until the job is on the sam
   var board = meeting_in_which_ida_is_replaced()
   expect board.seat(ida).job is none and board.time_left(ida) == 3s
 
-  // NOTES.md asks whether Anne should go on finishing instead of waiting.
+  // Anne's job is on her channel again, so she stops finishing, though it has to wait for its
+  // source.
   board.expect_channels([:finishing(ida.mic), waiting, :floor(elder)])
   expect board.seat(anne).hears == elder
 
