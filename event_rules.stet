@@ -1,11 +1,11 @@
 // What each event should do to the room's record, which is where the rules in rules.stet begin.
 // None of this uses the code that follows events.
 
-import ./language { Interpreter, Language, Mic }
+import ./language { Interpreter, Language, Languages, Mic }
 import ./room { Event, Refusal, Room }
 
 // Returns why an event has to be refused, or none if it has to be accepted.
-pub spec fn refusal(room: Room, event: Event) -> Refusal? {
+pub spec fn refusal(offered: Languages, room: Room, event: Event) -> Refusal? {
   match event {
     :speaker_on(mic) | :speaker_off(mic) => if is_seated(room, mic) {
       :mic_is_interpreters
@@ -18,8 +18,16 @@ pub spec fn refusal(room: Room, event: Event) -> Refusal? {
       if room.speakers.has(who.mic) { return :mic_is_on_floor }
       if can_interpret(who) { none } else { :no_language_pair }
     }
-    :left(mic) | :interpreter_on(mic) | :interpreter_off(mic) | :finished(mic) => {
+    :left(mic)
+        | :interpreter_on(mic)
+        | :interpreter_off(mic)
+        | :finished(mic)
+        | :cleared_choice(mic) => {
       if is_seated(room, mic) { none } else { :not_joined }
+    }
+    :chose(choice) => {
+      if not is_seated(room, choice.mic) { return :not_joined }
+      if offered.has(choice.channel) { none } else { :no_such_channel }
     }
   }
 }

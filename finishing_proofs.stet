@@ -49,7 +49,8 @@ pub proof fn those_who_stay_are_able(
   begun: Finishing,
   after: Finishing,
 ) {
-  require follows_on_air(old_room, event, room) and event_rules.refusal(old_room, event) is none
+  require follows_on_air(old_room, event, room)
+    and event_rules.refusal(offered, old_room, event) is none
   require every each in begun.finishers { is_able(each, offered, old_room) }
   require begun.follows_as(room, routes, after.finishers)
 

@@ -39,6 +39,7 @@ pub data Model {
   history: List<Language> = [],
   present: Map<Mic, Interpreter> = Map(),
   switched_on: Set<Mic> = Set(),
+  choices: Map<Mic, Language> = Map(),
   // Who was interpreting in each minute so far.
   minutes: List<List<Mic>> = [],
 }
@@ -53,15 +54,23 @@ pub fn Model.apply(edit self, event: Event) -> Bool {
     :declared(said) => @declared[said.mic] = said.language
     :joined(who) if @present.has(who.mic) or @speakers.has(who.mic) => return false
     :joined(who) => @present[who.mic] = who
-    :left(mic) | :interpreter_on(mic) | :interpreter_off(mic) | :finished(mic)
-      if not @present.has(mic) => return false
+    :left(mic)
+        | :interpreter_on(mic)
+        | :interpreter_off(mic)
+        | :finished(mic)
+        | :cleared_choice(mic) if not @present.has(mic) => return false
     :left(mic) => {
       @present.retain((other, _) => other != mic)
+      @choices.retain((other, _) => other != mic)
       _ = @switched_on.swap_remove(mic)
     }
     :interpreter_on(mic) => _ = @switched_on.add(mic)
     :interpreter_off(mic) => _ = @switched_on.swap_remove(mic)
     :finished(_) => {}
+    :chose(choice) if not (@present.has(choice.mic) and @languages.has(choice.channel)) =>
+      return false
+    :chose(choice) => @choices[choice.mic] = choice.channel
+    :cleared_choice(mic) => @choices.retain((other, _) => other != mic)
   }
 
   @spoken = if @speakers.last() is some(mic) { @declared.get(mic) } else { @history.last() }

@@ -46,6 +46,8 @@ pub data Seat {
   prompt: Prompt,
   // It's none unless they're finishing.
   finishing: Countdown?,
+  // The channel that they've chosen to listen to, whether or not it's being played.
+  choice: Language?,
 }
 
 pub data Plan {
@@ -77,6 +79,7 @@ pub fn draw_up(offered: Languages, room: Room, routes: [Route], prompts: Prompts
       job: route_of(routes, interpreter.mic)?.job,
       prompt: prompts.of(interpreter.mic),
       finishing: none,
+      choice: none,
     }),
     should_pause: channels.any(each => each is :unserved(:undeclared | :no_interpreter)),
   }

@@ -17,8 +17,12 @@ pub type Event =
   | interpreter_off(Mic)
   // An interpreter pressed "finished". It changes nothing unless they're finishing.
   | finished(Mic)
+  // An interpreter chose a channel to listen to while they have no job. It replaces any other.
+  | chose(Choice)
+  | cleared_choice(Mic)
 
 pub data Declaration { mic: Mic, language: Language }
+pub data Choice { mic: Mic, channel: Language }
 
 // Why an event was refused. A refused event changes nothing.
 pub type Refusal =
@@ -30,6 +34,8 @@ pub type Refusal =
   | not_joined
   // The interpreter has no two languages to work between.
   | no_language_pair
+  // The meeting doesn't have the channel that was chosen.
+  | no_such_channel
 
 pub type Room {
   // The floor microphones that are on, in the order they were switched on.
@@ -109,7 +115,8 @@ pub fn Room.apply(edit self, event: Event) fails Refusal {
       _ = @interpreter_at(mic)
       @on_air.retain(interpreter => interpreter.mic != mic)
     }
-    :finished(mic) => _ = @interpreter_at(mic)
+    :finished(mic) | :cleared_choice(mic) => _ = @interpreter_at(mic)
+    :chose(choice) => _ = @interpreter_at(choice.mic)
   }
 
   @spoken = if @speakers.last() is some(mic) { @declared.get(mic) } else { @last_spoken }

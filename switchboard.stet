@@ -10,6 +10,7 @@ import ./finishing { Finishing, longest_allowance }
 import ./finishing_proofs
 import ./finishing_rules
 import ./language { Language, Languages, Mic }
+import ./listening
 import ./plan { Plan }
 import ./prompts { prompts }
 import ./room { Event, Refusal, Room }
@@ -39,6 +40,9 @@ pub type Switchboard {
   routes: List<Route>,
   fatigue: Fatigue,
   finishing: Finishing,
+  // The channel that each interpreter has chosen to listen to. These are kept out of the room, so
+  // that routing, prompts and finishing can't depend on them.
+  choices: Map<Mic, Language>,
 }
   claim match @room.last_spoken {
     some(spoken) => {
@@ -89,12 +93,18 @@ export fn Switchboard.new(settings: Settings) -> Switchboard fails BadTime {
     routes: [],
     fatigue: Fatigue(settings.turn, settings.rest),
     finishing: Finishing(allowance),
+    choices: Map(),
   }
 }
 
 // Records something that happened in the room. Ask for a new plan afterward.
 export fn Switchboard.report(edit self, event: Event) fails Refusal {
-  claim if event_rules.refusal(old @room, event) is some(reason) { fails reason } else { succeeds }
+  claim if event_rules.refusal(@offered, old @room, event) is some(reason) {
+    fails reason
+  } else {
+    succeeds
+  }
+
   claim if fails { identical(self, old self) }
   claim if succeeds {
     event_rules.follows_speakers(old @room, event, @room)
@@ -141,10 +151,16 @@ export fn Switchboard.report(edit self, event: Event) fails Refusal {
 
   had_floor = @room.floor_language()
   @room.apply(event)
-  if event is :finished(mic) {
-    @finishing.end(mic)
-    return
+  match event {
+    :finished(mic) => @finishing.end(mic)
+    :chose(choice) if not @offered.has(choice.channel) => fail :no_such_channel
+    :chose(choice) => @choices[choice.mic] = choice.channel
+    :cleared_choice(mic) | :left(mic) => _ = @choices.swap_remove(mic)
+    else => {}
   }
+
+  // Giving the jobs out again could move someone, since people have tired or rested meanwhile.
+  if event is :finished(_) | :chose(_) | :cleared_choice(_) { return }
 
   spec left = finishing_rules.language_that_left(old @room, @room)
   prove left == if @room.floor_language() != had_floor { had_floor } else { none }
@@ -233,6 +249,13 @@ export fn Switchboard.pass_time(edit self, elapsed: Duration) fails BadTime {
 // Returns what each channel and each interpreter should hear now. The plan is a copy, which later
 // calls don't change.
 export fn Switchboard.plan(self) -> Plan {
+  var chosen = @plan_without_choices()
+  listening.follow_choices(edit chosen, @choices)
+  chosen
+}
+
+// Returns the plan that the meeting would have if nobody had chosen a channel.
+fn Switchboard.plan_without_choices(self) -> Plan {
   spec plain = @plan_without_allowance()
   spec finishers = @finishing.finishers
 
@@ -257,7 +280,7 @@ export fn Switchboard.plan(self) -> Plan {
   delayed
 }
 
-// Returns the plan in which every job has started.
+// Returns the plan in which every job has started, and nobody has chosen a channel.
 fn Switchboard.plan_without_allowance(self) -> Plan {
   claim rules.shows_the_room(result, @room)
   claim rules.has_no_feedback(result)
