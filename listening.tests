@@ -1,6 +1,6 @@
 import ./cast { anne, benoit, ida }
 import ./language { Interpreter }
-import ./plan { Seat }
+import ./plan { Feed, Seat }
 import ./room { Choice, Declaration, Event }
 import ./switchboard { Settings, Switchboard }
 
@@ -31,6 +31,8 @@ fn meeting(on_air: [Interpreter], resting: [Interpreter], speaker: Mic) -> Switc
 
 fn chose(who: Interpreter, channel: Language) -> Event { :chose(Choice { mic: who.mic, channel }) }
 
+fn Switchboard.feed(self, channel: Language) -> Feed { @plan().channels[Int(channel)] }
+
 fn Switchboard.seat(self, who: Interpreter) -> Seat {
   @plan().seats.first_where(seat => seat.mic == who.mic) else panic("they've joined")
 }
@@ -56,7 +58,7 @@ test "a channel that the meeting doesn't have is refused, and the old choice sta
   board.report(chose(benoit, :french))
   before = board.plan()
   expect board.report(chose(benoit, :indigenous)) fails :no_such_channel
-  expect board.plan() == before
+  expect board.plan() == before and board.seat(benoit).hears == anne.mic
 }
 
 test "a choice goes when its interpreter leaves, and an empty seat can't choose or clear" {
@@ -69,4 +71,79 @@ test "a choice goes when its interpreter leaves, and an empty seat can't choose 
 
   board.report(:joined(benoit))
   expect board.seat(benoit).choice is none and board.seat(benoit).hears == english
+}
+
+test "a resting partner hears the channel that they choose, until they clear it" {
+  var board = meeting([anne], [benoit], english)
+  expect board.seat(benoit).hears == english
+  board.report(chose(benoit, :french))
+  expect board.seat(benoit).hears == anne.mic
+  board.report(chose(benoit, :english))
+  expect board.seat(benoit).hears == english
+  board.report(chose(benoit, :french))
+  board.report(:cleared_choice(benoit.mic))
+  expect board.seat(benoit).hears == english
+}
+
+test "a choice follows its channel through a finishing, to the new speaker" {
+  var board = meeting([anne], [benoit], english)
+  board.report(chose(benoit, :french))
+  board.report(:speaker_on(french))
+  expect board.feed(:french) == :finishing(anne.mic) and board.seat(benoit).hears == anne.mic
+  board.pass_time(4s)
+  expect board.feed(:french) == :floor(french) and board.seat(benoit).hears == french
+}
+
+test "a channel that's waiting isn't played until its job starts" {
+  var board = meeting([anne], [benoit], english)
+  board.report(chose(benoit, :english))
+  board.report(:speaker_on(french))
+  expect board.feed(:english) == :unserved(:waiting)
+  expect board.seat(benoit).hears == french and board.seat(benoit).choice == :english
+  board.pass_time(4s)
+  expect board.seat(benoit).hears == anne.mic
+}
+
+test "a choice can play a language that isn't understood, or a relay until it's unserved" {
+  var board = meeting([anne, ida], [benoit], elder)
+  expect board.plan().channels == [:direct(ida.mic), :relay(anne.mic), :floor(elder)]
+  expect board.seat(benoit).hears == ida.mic
+  board.report(chose(benoit, :indigenous))
+  expect board.seat(benoit).hears == elder
+  board.report(chose(benoit, :french))
+  expect board.seat(benoit).hears == anne.mic
+
+  board.report(:interpreter_off(anne.mic))
+  expect board.feed(:french) == :unserved(:no_interpreter) and board.plan().should_pause
+  expect board.seat(benoit).hears == ida.mic
+}
+
+test "a choice is kept through a job, and only played without one" {
+  var board = meeting([anne, ida], [], english)
+  board.report(chose(anne, :indigenous))
+  at_work = board.plan()
+  expect board.feed(:french) == :direct(anne.mic)
+  expect board.seat(anne).hears == english and board.seat(anne).choice == :indigenous
+
+  board.report(:interpreter_off(anne.mic))
+  expect board.seat(anne).hears == ida.mic
+  board.report(:interpreter_on(anne.mic))
+  expect board.plan() == at_work
+}
+
+test "a choice isn't played while a job is waiting" {
+  var board = meeting([anne, ida], [], english)
+  board.report(chose(anne, :indigenous))
+  board.report(:speaker_on(elder))
+  board.report(:finished(anne.mic))
+  expect board.plan().channels == [:unserved(:waiting), :unserved(:waiting), :finishing(ida.mic)]
+  expect board.seat(anne).hears == elder
+}
+
+test "a choice follows its channel through a handover" {
+  var board = meeting([anne, benoit], [ida], english)
+  board.report(chose(ida, :french))
+  expect board.seat(ida).hears == anne.mic
+  board.report(:interpreter_off(anne.mic))
+  expect board.feed(:french) == :direct(benoit.mic) and board.seat(ida).hears == benoit.mic
 }
