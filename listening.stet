@@ -1,18 +1,28 @@
 // Lets an interpreter who has no job listen to a channel. This is the last step of a plan.
 
+import ./finishing { Finishing }
 import ./language { Language, Mic }
-import ./plan { Feed, Plan }
+import ./plan { Feed, Plan, Seat }
 
-// Shows each choice at its seat, and plays it if the interpreter is resting.
-pub fn follow_choices(edit plan: Plan, choices: Map<Mic, Language>) {
+// Shows each choice at its seat, and plays those that can be played. The seats go one at a time, so
+// that each is checked against the headsets as the earlier choices left them.
+pub fn follow_choices(edit plan: Plan, choices: Map<Mic, Language>, finishing: Finishing) {
   if choices.is_empty() { return }
 
-  for edit seat in plan.seats {
-    channel = choices.get(seat.mic) else continue
-    seat.choice = channel
-    if seat.job is not none or seat.finishing is not none { continue }
-    seat.hears = source_of(plan.channels[Int(channel)]) else continue
+  for at in 0..plan.seats.size {
+    channel = choices.get(plan.seats[at].mic) else continue
+    hears = headset(plan, plan.seats[at], channel, finishing)
+    plan.seats[at] = Seat { ..plan.seats[at], hears, choice: channel }
   }
+}
+
+fn headset(plan: Plan, seat: Seat, channel: Language, finishing: Finishing) -> Mic? {
+  if seat.job is not none or finishing.of(seat.mic)?.source is not none { return seat.hears }
+
+  source = source_of(plan.channels[Int(channel)]) else return seat.hears
+
+  // Rule 1. With no job, only someone who's finishing has any output to hear.
+  if seat.finishing is not none and carries(plan, source, seat.mic) { seat.hears } else { source }
 }
 
 fn source_of(feed: Feed) -> Mic? {
@@ -20,4 +30,15 @@ fn source_of(feed: Feed) -> Mic? {
     :floor(mic) | :direct(mic) | :relay(mic) | :finishing(mic) => mic
     :unserved(_) => none
   }
+}
+
+// Whether `source` is `mic`, or hears it through any chain of headsets. An interpreter is only
+// heard if they're on a channel, so a chain has three of them at most.
+fn carries(plan: Plan, source: Mic, mic: Mic) -> Bool {
+  second = heard_by(plan, source)
+  source == mic or second == mic or heard_by(plan, second) == mic
+}
+
+fn heard_by(plan: Plan, mic: Mic?) -> Mic? {
+  plan.seats.first_where(seat => mic == seat.mic)?.hears
 }

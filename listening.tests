@@ -1,13 +1,14 @@
-import ./cast { anne, benoit, ida }
+import ./cast { anne, benoit, ida, one_way }
 import ./language { Interpreter }
 import ./plan { Feed, Seat }
 import ./room { Choice, Declaration, Event }
 import ./switchboard { Settings, Switchboard }
 
-// The floor's microphones.
+// The floor's microphones. The last has declared no language.
 const english: Mic = 1
 const french: Mic = 2
 const elder: Mic = 3
+const stray: Mic = 4
 
 // Returns a meeting in which `speaker` has the floor. It has an Indigenous channel if Ida is on
 // air.
@@ -146,4 +147,66 @@ test "a choice follows its channel through a handover" {
   expect board.seat(ida).hears == anne.mic
   board.report(:interpreter_off(anne.mic))
   expect board.feed(:french) == :direct(benoit.mic) and board.seat(ida).hears == benoit.mic
+}
+
+fn Switchboard.headsets(self) -> List<Mic?> { @plan().seats.map(seat => seat.hears) }
+
+test "someone who's finishing with no job hears their choice, unless it's their own channel" {
+  var board = meeting([anne, ida], [], english)
+  board.report(chose(anne, :indigenous))
+  board.report(:speaker_on(stray))
+  expect board.seat(anne).job is none and board.seat(anne).hears == ida.mic
+
+  board.report(chose(anne, :french))
+  expect board.feed(:french) == :finishing(anne.mic)
+  expect board.seat(anne).hears == stray and board.seat(anne).choice == :french
+}
+
+test "a finishing relay with no job hears their source, and then their choice" {
+  relay = one_way(41, :english, :indigenous)
+  into_french = one_way(42, :indigenous, :french)
+  var board = meeting([relay, into_french, anne, ida], [], french)
+  board.report(chose(relay, :french))
+  board.report(:speaker_on(elder))
+  expect board.plan().channels
+    == [:finishing(anne.mic), :direct(into_french.mic), :finishing(relay.mic)]
+  expect board.seat(relay).job is none and board.seat(relay).hears == anne.mic
+
+  board.pass_time(4s)
+  expect board.feed(:indigenous) == :finishing(relay.mic)
+  expect board.seat(relay).hears == into_french.mic
+}
+
+test "nobody is played a relay of their own output" {
+  var board = meeting([anne, ida], [benoit], elder)
+  for who in [ida, benoit] { board.report(chose(who, :french)) }
+  board.report(:speaker_on(stray))
+  expect board.headsets() == [some(ida.mic), some(stray), some(anne.mic)]
+
+  // Ida has stopped, so Anne no longer hears her.
+  board.report(:finished(ida.mic))
+  expect board.headsets() == [some(stray), some(anne.mic), some(anne.mic)]
+}
+
+test "if two who are finishing choose each other's channels, whoever joined last goes without" {
+  var board = meeting([anne, ida], [], english)
+  board.report(:speaker_on(stray))
+  board.report(chose(ida, :french))
+  expect board.headsets() == [some(stray), some(anne.mic)]
+  board.report(chose(anne, :indigenous))
+  expect board.headsets() == [some(ida.mic), some(stray)]
+}
+
+test "three who are finishing can make a chain, but not a loop" {
+  into_french = one_way(41, :english, :french)
+  var board = meeting([into_french, ida, anne], [benoit], english)
+  board.report(:speaker_on(french))
+  board.report(:speaker_on(stray))
+  expect board.plan().channels
+    == [:finishing(anne.mic), :finishing(into_french.mic), :finishing(ida.mic)]
+
+  board.report(chose(into_french, :indigenous))
+  board.report(chose(ida, :english))
+  for who in [anne, benoit] { board.report(chose(who, :french)) }
+  expect board.headsets() == [some(ida.mic), some(anne.mic), some(stray), some(into_french.mic)]
 }

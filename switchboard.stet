@@ -250,7 +250,7 @@ export fn Switchboard.pass_time(edit self, elapsed: Duration) fails BadTime {
 // calls don't change.
 export fn Switchboard.plan(self) -> Plan {
   var chosen = @plan_without_choices()
-  listening.follow_choices(edit chosen, @choices)
+  listening.follow_choices(edit chosen, @choices, @finishing)
   chosen
 }
 
