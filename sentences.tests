@@ -133,7 +133,7 @@ fn Meeting.check_sound(self, plan: Plan) {
 }
 
 // The floor changes hands far more often than in model.tests, so that finishings overlap.
-fn draw_busy_event(edit rng: random.Rng, plan: Plan) -> Event {
+pub fn draw_busy_event(edit rng: random.Rng, plan: Plan) -> Event {
   mic = Mic(1 + rng.below(4))
   match rng.below(10) {
     0 | 1 => :speaker_on(mic)
