@@ -86,6 +86,7 @@ static void print_channel(const char *language, switchboard_Feed feed) {
 static void print_seat(switchboard_Seat seat) {
   printf("    %s hears %s", people[seat.mic], seat.hears.is_some ? people[seat.hears.value] : "silence");
   if (seat.job.is_some) printf(", %s into %s", languages[seat.job.value.from], languages[seat.job.value.into]);
+  if (seat.choice.is_some) printf("  [chose %s]", languages[seat.choice.value]);
   if (seat.finishing.is_some) {
     switchboard_Countdown countdown = seat.finishing.value;
     printf("  [finishing on %s, %g s left]", languages[countdown.channel], (double)countdown.time_left / second);
@@ -143,13 +144,17 @@ int main(void) {
   pass_time(board, 30 * minute);
   show(board, "Half an hour passes.");
 
+  REPORT(board, chose, {.mic = BENOIT, .channel = switchboard_Language_french});
+  show(board, "Benoit listens to the French channel, to pick up Anne's terms before he takes over.");
+
   REPORT(board, interpreter_on, BENOIT);
   REPORT(board, interpreter_off, ANNE);
   REPORT(board, left, IDA);
   show(board, "Benoit takes over from Anne, and then Ida's connection drops.");
 
+  REPORT(board, cleared_choice, BENOIT);
   join(board, TINA, (switchboard_Languages){.english = true, .french = true, .indigenous = true});
-  show(board, "Tina sits down. She has all three languages.");
+  show(board, "Benoit clears his choice, and Tina sits down. She has all three languages.");
 
   REPORT(board, interpreter_on, TINA);
   show(board, "Tina switches on.");

@@ -38,15 +38,23 @@ Half an hour passes.
     Benoit hears Ida  [take over from Anne]
     Ida hears Elder, Inuktitut into English  [tired, with no relief]
 
+Benoit listens to the French channel, to pick up Anne's terms before he takes over.
+  English    Ida, direct
+  French     Anne, by relay
+  Inuktitut  Elder, on the floor
+    Anne hears Ida, English into French  [hand over to Benoit]
+    Benoit hears Anne  [chose French]  [take over from Anne]
+    Ida hears Elder, Inuktitut into English  [tired, with no relief]
+
 Benoit takes over from Anne, and then Ida's connection drops.
   English    UNSERVED: no interpreter
   French     UNSERVED: no interpreter
   Inuktitut  Elder, on the floor
     Anne hears Elder
-    Benoit hears Elder
+    Benoit hears Elder  [chose French]
   CHAIR, PLEASE PAUSE
 
-Tina sits down. She has all three languages.
+Benoit clears his choice, and Tina sits down. She has all three languages.
   English    UNSERVED: no interpreter
   French     UNSERVED: no interpreter
   Inuktitut  Elder, on the floor

@@ -119,6 +119,39 @@ static void test_finishing(void) {
   switchboard_drop_Switchboard(&board);
 }
 
+static void test_listening(void) {
+  switchboard_Switchboard board;
+  begin_relay(&board);
+  join(&board, BENOIT, official);
+  REPORT(&board, chose, {.mic = BENOIT, .channel = switchboard_Language_french});
+
+  switchboard_Plan plan = switchboard_Switchboard_plan(&board);
+  switchboard_Seat benoit = plan.seats.data[2];
+  EXPECT(benoit.choice.is_some && benoit.choice.value == switchboard_Language_french);
+  EXPECT(benoit.hears.is_some && benoit.hears.value == ANNE);
+  switchboard_drop_Plan(&plan);
+
+  REPORT(&board, cleared_choice, BENOIT);
+  plan = switchboard_Switchboard_plan(&board);
+  benoit = plan.seats.data[2];
+  EXPECT(!benoit.choice.is_some && benoit.hears.is_some && benoit.hears.value == IDA);
+  switchboard_drop_Plan(&plan);
+  switchboard_drop_Switchboard(&board);
+}
+
+static void test_a_refused_choice(void) {
+  switchboard_Settings settings = {.has_indigenous_channel = false, .turn = 30 * minute, .rest = 10 * minute};
+  switchboard_SwitchboardOrBadTime made = switchboard_Switchboard_new(&settings);
+  EXPECT(made.kind == switchboard_SwitchboardOrBadTime_ok);
+  join(&made.ok, BENOIT, official);
+
+  switchboard_Event *event = EVENT(chose, {.mic = BENOIT, .channel = switchboard_Language_indigenous});
+  switchboard_NothingOrRefusal answer = switchboard_Switchboard_report(&made.ok, event);
+  EXPECT(answer.kind == switchboard_NothingOrRefusal_failed);
+  EXPECT(answer.failed == switchboard_Refusal_no_such_channel);
+  switchboard_drop_Switchboard(&made.ok);
+}
+
 static void test_a_refused_allowance(int64_t length) {
   switchboard_SwitchboardOrBadTime made = try_to_begin(length);
   EXPECT(made.kind == switchboard_SwitchboardOrBadTime_failed);
@@ -146,10 +179,11 @@ static void test_a_malformed_event(void) {
 }
 
 // Plays a meeting a second at a time, in which the language changes each minute and every swap prompt
-// is obeyed. Half of the interpreters are in each booth.
+// is obeyed. Half of the interpreters are in each booth, and a third of them have chosen a channel.
 static void test_a_long_meeting(uint32_t interpreters, int seconds) {
   switchboard_Switchboard board = begin();
   for (uint32_t i = 0; i < interpreters; i++) join(&board, 100 + i, i % 2 ? official : northern);
+  for (uint32_t i = 0; i < interpreters; i += 3) REPORT(&board, chose, {.mic = 100 + i, .channel = i / 3 % 3});
   REPORT(&board, interpreter_on, 100);
   REPORT(&board, interpreter_on, 101);
   REPORT(&board, speaker_on, SPEAKER);
@@ -180,6 +214,8 @@ int main(void) {
   test_lost_coverage();
   test_swap_prompts();
   test_finishing();
+  test_listening();
+  test_a_refused_choice();
   test_a_refused_allowance(-1);
   test_a_refused_allowance(minute + 1);
   test_a_refused_allowance(INT64_MAX);
