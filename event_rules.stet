@@ -51,7 +51,8 @@ pub spec fn is_empty(room: Room) -> Bool {
     and room.on_air.is_empty()
 }
 
-// The rest say what an accepted event does. Between them, they cover all of the record.
+// The rest say what an accepted event does. Between them, they cover all of the record, and the
+// choices of channel that are kept beside it.
 
 pub spec fn follows_speakers(before: Room, event: Event, after: Room) -> Bool {
   match event {
@@ -100,5 +101,19 @@ pub spec fn follows_on_air(before: Room, event: Event, after: Room) -> Bool {
     :interpreter_off(mic) | :left(mic) =>
       after.on_air == before.on_air.filter(each => each.mic != mic)
     else => after.on_air == before.on_air
+  }
+}
+
+pub spec fn follows_choices(
+  before: Map<Mic, Language>,
+  event: Event,
+  after: Map<Mic, Language>,
+) -> Bool {
+  every mic: Mic {
+    match event {
+      :chose(choice) if choice.mic == mic => after.get(mic) == choice.channel
+      :cleared_choice(at) | :left(at) if at == mic => after.get(mic) is none
+      else => after.get(mic) == before.get(mic)
+    }
   }
 }

@@ -17,6 +17,7 @@ pub spec fn only_delays(plan: Plan, plain: Plan) -> Bool {
       seat.mic == plain.seats[i].mic
         and seat.job == plain.seats[i].job
         and seat.prompt == plain.seats[i].prompt
+        and seat.choice == plain.seats[i].choice
     }
     and if (every seat in plan.seats { seat.finishing is none }) { plan == plain }
 }

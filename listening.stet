@@ -2,21 +2,51 @@
 
 import ./finishing { Finishing }
 import ./language { Language, Mic }
+import ./listening_proofs
+import ./listening_rules
 import ./plan { Feed, Plan, Seat }
 
 // Shows each choice at its seat, and plays those that can be played. The seats go one at a time, so
 // that each is checked against the headsets as the earlier choices left them.
 pub fn follow_choices(edit plan: Plan, choices: Map<Mic, Language>, finishing: Finishing) {
+  spec finishers = finishing.finishers
+
+  proved require listening_proofs.is_ready(plan, finishers)
+
+  claim listening_rules.only_changes_headsets(plan, old plan)
+  claim listening_rules.shows_each_choice(plan, choices)
+  claim listening_rules.suits_each_headset(plan, old plan, finishers)
+  claim listening_rules.plays_only_live_mics(plan)
+  claim listening_rules.has_no_loop(plan)
+
+  proof listening_proofs.headsets_reach_the_floor(plan)
   if choices.is_empty() { return }
 
   for at in 0..plan.seats.size {
+    invariant listening_proofs.is_sound(plan)
+    invariant listening_proofs.is_done_up_to(at, plan, old plan, choices, finishers)
+
+    spec before = plan
     channel = choices.get(plan.seats[at].mic) else continue
     hears = headset(plan, plan.seats[at], channel, finishing)
     plan.seats[at] = Seat { ..plan.seats[at], hears, choice: channel }
+    proof listening_proofs.stays_sound(at, before, plan, finishers)
+    proof listening_proofs.one_more_is_done(at, before, plan, old plan, choices, finishers)
   }
+
+  proof listening_proofs.headsets_reach_the_floor(plan)
 }
 
 fn headset(plan: Plan, seat: Seat, channel: Language, finishing: Finishing) -> Mic? {
+  proved require listening_proofs.is_sound(plan) and plan.seats.has(seat)
+
+  claim listening_rules.suits(
+    Seat { ..seat, hears: result, choice: channel },
+    seat.hears,
+    plan,
+    finishing.finishers,
+  )
+
   if seat.job is not none or finishing.of(seat.mic)?.source is not none { return seat.hears }
 
   source = source_of(plan.channels[Int(channel)]) else return seat.hears
@@ -35,6 +65,10 @@ fn source_of(feed: Feed) -> Mic? {
 // Whether `source` is `mic`, or hears it through any chain of headsets. An interpreter is only
 // heard if they're on a channel, so a chain has three of them at most.
 fn carries(plan: Plan, source: Mic, mic: Mic) -> Bool {
+  proved require listening_proofs.is_sound(plan)
+
+  claim result == listening_rules.leads_to(plan, source, mic)
+
   second = heard_by(plan, source)
   source == mic or second == mic or heard_by(plan, second) == mic
 }

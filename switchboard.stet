@@ -11,6 +11,8 @@ import ./finishing_proofs
 import ./finishing_rules
 import ./language { Language, Languages, Mic }
 import ./listening
+import ./listening_proofs
+import ./listening_rules
 import ./plan { Plan }
 import ./prompts { prompts }
 import ./room { Event, Refusal, Room }
@@ -58,6 +60,10 @@ pub type Switchboard {
         @room.floor_language() != each.language
       }
     }
+  }
+  // An empty seat has no choice, so nobody has one on joining.
+  claim every mic, channel in @choices {
+    event_rules.is_seated(@room, mic) and @offered.has(channel)
   }
 
 // Begins a meeting in an empty room.
@@ -112,14 +118,22 @@ export fn Switchboard.report(edit self, event: Event) fails Refusal {
       and event_rules.follows_language(old @room, @room)
       and event_rules.follows_seats(old @room, event, @room)
       and event_rules.follows_on_air(old @room, event, @room)
+      and event_rules.follows_choices(old @choices, event, @choices)
   }
 
   // This is what routing.tiredness_cuts_nobody_off is about, and how swaps are tried out.
-  claim if succeeds and event is not :finished(_) and @room.last_spoken is some(spoken) {
+  claim if succeeds
+      and event is not :finished(_) | :chose(_) | :cleared_choice(_)
+      and @room.last_spoken is some(spoken) {
     @routes == routing.reroute(@offered, spoken, @room.on_air, old @routes, @fatigue)
   }
 
   claim if event is :finished(_) { @routes == old @routes }
+
+  // Rule 9. Choosing and clearing change nothing else.
+  claim if event is :chose(_) | :cleared_choice(_) {
+    identical(self, Switchboard { ..old self, choices: @choices })
+  }
 
   spec allowance = old @finishing.allowance
   spec were_finishing = old @finishing.finishers
@@ -147,6 +161,7 @@ export fn Switchboard.report(edit self, event: Event) fails Refusal {
     room: @room,
     routes: @routes,
     finishing: @finishing,
+    choices: @choices,
   })
 
   had_floor = @room.floor_language()
@@ -159,7 +174,7 @@ export fn Switchboard.report(edit self, event: Event) fails Refusal {
     else => {}
   }
 
-  // Giving the jobs out again could move someone, since people have tired or rested meanwhile.
+  // These leave the room as it was, so the jobs aren't given out again.
   if event is :finished(_) | :chose(_) | :cleared_choice(_) { return }
 
   spec left = finishing_rules.language_that_left(old @room, @room)
@@ -249,6 +264,23 @@ export fn Switchboard.pass_time(edit self, elapsed: Duration) fails BadTime {
 // Returns what each channel and each interpreter should hear now. The plan is a copy, which later
 // calls don't change.
 export fn Switchboard.plan(self) -> Plan {
+  spec unchosen = @plan_without_choices()
+
+  claim listening_rules.only_changes_headsets(result, unchosen)
+  claim listening_rules.shows_each_choice(result, @choices)
+  claim listening_rules.suits_each_headset(result, unchosen, @finishing.finishers)
+  claim listening_rules.has_no_loop(result)
+  claim listening_rules.plays_only_live_mics(result)
+
+  // What `report` and `pass_time` go by is still shown.
+  claim finishing_rules.plays_each_finisher(result, @finishing.finishers)
+  claim rules.shows_the_room(result, @room)
+  claim result.shows_started(@live_routes(), @finishing)
+  claim every seat in result.seats { seat.job == routing.route_of(@live_routes(), seat.mic)?.job }
+  claim every route in @live_routes() {
+    any seat in result.seats { seat.mic == route.mic and seat.job == route.job }
+  }
+
   var chosen = @plan_without_choices()
   listening.follow_choices(edit chosen, @choices, @finishing)
   chosen
@@ -275,6 +307,8 @@ fn Switchboard.plan_without_choices(self) -> Plan {
     any seat in result.seats { seat.mic == route.mic and seat.job == route.job }
   }
 
+  claim listening_proofs.is_ready(result, finishers)
+
   var delayed = @plan_without_allowance()
   delayed.delay(@live_routes(), @finishing)
   delayed
@@ -287,6 +321,7 @@ fn Switchboard.plan_without_allowance(self) -> Plan {
   claim rules.plays_only_live_mics(result)
   claim rules.suits_each_headset(result, @room)
   claim rules.gives_only_real_jobs(result)
+  claim every seat in result.seats { seat.choice is none }
   claim every language in Language.all { rules.is_truthful(result, language, @offered, @room) }
   claim if @room.spoken is some(spoken) { rules.prefers_direct(result, spoken, @room.on_air) }
   claim if @room.spoken is some(spoken) {
