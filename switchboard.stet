@@ -343,3 +343,33 @@ fn Switchboard.plan_without_allowance(self) -> Plan {
 fn Switchboard.live_routes(self) -> List<Route> {
   if @room.spoken is none { [] } else { @routes }
 }
+
+// Rule 9. Two meetings that differ only in their choices have the same plan without them.
+pub proof fn choices_are_left_out(a: Switchboard, b: Switchboard) {
+  require differ_only_in_choices(a, b)
+
+  claim a.plan_without_choices() == b.plan_without_choices()
+}
+
+// They still differ only in their choices after the same time and the same event. Nothing calls
+// this. It's a plain function because a claim can't make a call that edits.
+pub fn choices_stay_apart(
+  edit a: Switchboard,
+  edit b: Switchboard,
+  elapsed: Duration,
+  event: Event,
+) {
+  claim if differ_only_in_choices(old a, old b) { differ_only_in_choices(a, b) }
+
+  a.pass_time(elapsed) catch _ {}
+  b.pass_time(elapsed) catch _ {}
+  a.report(event) catch _ {}
+  b.report(event) catch _ {}
+}
+
+spec fn differ_only_in_choices(a: Switchboard, b: Switchboard) -> Bool {
+  identical(
+    (a.offered, a.room, a.routes, a.fatigue, a.finishing),
+    (b.offered, b.room, b.routes, b.fatigue, b.finishing),
+  )
+}
