@@ -30,11 +30,8 @@ pub fn follow_choices(edit plan: Plan, choices: Map<Mic, Language>, finishing: F
     channel = choices.get(plan.seats[at].mic) else continue
     hears = headset(plan, plan.seats[at], channel, finishing)
     plan.seats[at] = Seat { ..plan.seats[at], hears, choice: channel }
-    proof listening_proofs.stays_sound(at, before, plan, finishers)
     proof listening_proofs.one_more_is_done(at, before, plan, old plan, choices, finishers)
   }
-
-  proof listening_proofs.headsets_reach_the_floor(plan)
 }
 
 fn headset(plan: Plan, seat: Seat, channel: Language, finishing: Finishing) -> Mic? {

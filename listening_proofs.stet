@@ -75,12 +75,6 @@ pub spec fn plays_one(at: Int, before: Plan, after: Plan, finishers: [Finisher])
     and suits(after.seats[at], before.seats[at].hears, before, finishers)
 }
 
-pub proof fn stays_sound(at: Int, before: Plan, after: Plan, finishers: [Finisher]) {
-  require is_sound(before) and plays_one(at, before, after, finishers)
-
-  claim is_sound(after)
-}
-
 // A later choice doesn't make an earlier one wrong.
 pub proof fn one_more_is_done(
   at: Int,
