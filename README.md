@@ -1,5 +1,5 @@
 # Interpreted Meeting Switchboard
-A library for a C audio daemon. It decides which microphone feeds each language channel and each interpreter's headset, in a meeting held in English, French and perhaps an Indigenous language. It builds relays, lets interpreters finish their sentence when the language changes, prompts tired interpreters to swap, and asks the chair to pause when a language loses coverage. The daemon keeps the sound and the clock.
+A library for a C audio daemon. It decides which microphone feeds each language channel and each interpreter's headset, in a meeting held in English, French and perhaps an Indigenous language. It builds relays, lets interpreters finish their sentence when the language changes, lets a resting interpreter listen to a channel, prompts tired interpreters to swap, and asks the chair to pause when a language loses coverage. The daemon keeps the sound and the clock.
 
 ## Build it, and run the demo
 ```sh
@@ -26,12 +26,13 @@ out/switchboard.h describes every type. Each name there begins with `switchboard
 |-|-|
 | `Switchboard_new(&settings)` | Once for each meeting. The settings say whether there's an Indigenous channel, how long a turn and a rest are, and the allowance for finishing a sentence, from zero to 60 seconds. |
 | `Switchboard_pass_time(&board, microseconds)` | Before each event, every second or so, and when a seat's time left runs out, with the time since the last such call. |
-| `Switchboard_report(&board, &event)` | When a microphone goes on or off, a language is declared, or an interpreter joins, leaves or presses "finished". |
-| `Switchboard_plan(&board)` | After either of those. It gives each channel's source, each interpreter's headset, job, prompt and time left to finish, and whether to pause. |
+| `Switchboard_report(&board, &event)` | When a microphone goes on or off, a language is declared, or an interpreter joins, leaves, presses "finished", or chooses a channel to listen to or clears that choice. |
+| `Switchboard_plan(&board)` | After either of those. It gives each channel's source, each interpreter's headset, job, prompt, choice of channel and time left to finish, and whether to pause. |
 | `drop_Plan`, `drop_Switchboard` | To free them. |
 
 - Apply a plan all at once. Half of an old relay and half of a new one could make a loop.
 - Mix from `channels`, and play a `finishing` microphone like any other source. A seat's `job` may still be waiting, so it doesn't say who is heard. Show the chair a finishing channel, so that they can hold the next speaker.
+- Feed a headset from its seat's `hears`, and never from its `choice`, which is only for the console. A choice is shown even when playing it would disturb a job, or bring an interpreter's own voice back.
 - Show each new plan's prompts at once. When a partner switches on, the tired interpreter may have to wait for someone else.
 - The calls allocate, so make them on a control thread, one at a time, and not in the audio callback. A plan is a copy, which can go to another thread. An event and its plan take about 2 µs with 6 interpreters, and under 200 µs with 600.
 - An event that makes no sense, such as a button at an empty seat, is refused. A malformed one, such as a language number that doesn't exist or a time beyond ±2^60 µs, aborts the process unless the call is inside `switchboard_TRY`. That includes `INT64_MAX` as a turn that never ends. An allowance that's out of range is always just refused.
@@ -43,17 +44,25 @@ The library has no clock, so a finishing only runs out when the daemon calls `pa
 - When the timer fires, pass the time that a monotonic clock measured, and apply a new plan. A late timer keeps the new speaker off their channel for that much longer, but the lateness doesn't add up: one long step ends the same finishings as several short ones.
 - Pass the time *before* reporting an event. Otherwise the time before a change of language is taken out of the allowance that it begins.
 
-NOTES.md has the decisions that the spec left open, such as how a handover goes, and the rules on finishing.
+NOTES.md has the decisions that the spec left open, such as how a handover goes, and the rules on finishing and listening.
 
 ## What's proved
-These hold with any number of interpreters. The claims are in switchboard.stet, and event_rules.stet, rules.stet, finishing_rules.stet and fatigue.stet define their terms.
+These hold with any number of interpreters. The claims are in switchboard.stet, and event_rules.stet, rules.stet, finishing_rules.stet, listening_rules.stet and fatigue.stet define their terms.
 
 Of every call:
 - A meeting begins with an empty room, nobody tired or finishing, and the channels, turn, rest and allowance that were asked for. An allowance is accepted exactly when it's from zero to 60 seconds.
-- Every valid event is accepted and recorded exactly: who has the floor, each declared language, who has joined and who is on air. Any other is refused with the right reason, and changes nothing.
+- Every valid event is accepted and recorded exactly: who has the floor, each declared language, who has joined, who is on air and each choice of channel. Any other is refused with the right reason, and changes nothing.
 - Time with a job while someone has the floor is counted as work, and only an unbroken rest clears it. No event changes the count. A negative time is refused, and changes nothing.
 - Passing time takes nobody's job, and how tired someone at work is makes no difference to who has one after an event. Nor does the allowance, or who is finishing.
 - No well-formed call panics.
+
+Of listening to a channel:
+- A seat shows its interpreter's choice. Nobody has one on joining, and only choosing, clearing or leaving changes it.
+- Someone who has a choice, and has no job and no finishing source, hears what that channel's listeners hear, unless it's unserved or would bring their own output back. Every other headset is as it would be if nobody had chosen.
+- Nobody hears their own output, whatever anyone has chosen, and no headset plays a microphone that's off.
+- Channels, jobs, prompts, finishing and the request to pause are as they would be if nobody had chosen, both now and after any later calls.
+
+The rest are about the plan that the meeting would have if nobody had chosen, so only what they say of headsets can differ in the real one.
 
 Of finishing:
 - When a language leaves the floor, everyone who was on a channel directly or by relay begins finishing there, unless the allowance is zero. Nobody else ever begins. A direct interpreter gets one allowance, and a relay two.
@@ -83,9 +92,10 @@ Of every plan's prompts:
 - What follows when a swap is obeyed. Switching off when told to leaves no channel without a job and puts nobody tired to work, and obeying every prompt relieves everyone who can be relieved, apart from the delay that NOTES.md describes. A swap that needs a relay or a change of channel is also tried out at run time, before it's offered.
 - Which partner is asked, that a relay or a change of channel is offered when no partner is spare, and that a resting interpreter is called on air when that would serve a language or end a relay.
 - Who gets a channel when several could, which channel wins a tie, and that interpreters aren't moved between channels for nothing.
-- That an event reported twice changes nothing. With no allowance, that an undeclared microphone leaves no trace once it's off, apart from the time that it took, and that headsets only change when the floor or a channel does.
+- That an event reported twice changes nothing. With no allowance and no choices, that an undeclared microphone leaves no trace once it's off, apart from the time that it took, and that headsets only change when the floor or a channel does.
 - That two whole meetings, with and without an allowance, have the same plans whenever nobody is finishing. The proofs are about one call at a time.
 - That someone who has stopped and is still tired is only put back to work to serve a channel or end a relay.
+- That it's whoever joined last who goes without, when several choices would make a loop together.
 - The C interface, by hosts/c/tests.c.
 
-model.tests runs generated meetings against a brute-force model, and handover.tests obeys their prompts in every order, both with no allowance. sentences.tests runs meetings that have one against a model of finishing. The library can't tell whether people really speak the language that they declared, or whether the daemon follows the plan.
+model.tests runs generated meetings against a brute-force model, and handover.tests obeys their prompts in every order, both with no allowance. sentences.tests runs meetings that have one against a model of finishing, and choices.tests adds choices of channel and a model of listening. The library can't tell whether people really speak the language that they declared, or whether the daemon follows the plan.
