@@ -35,7 +35,7 @@ out/switchboard.h describes every type. Each name there begins with `switchboard
 - Feed a headset from its seat's `hears`, and never from its `choice`, which is only for the console. A choice is shown even when playing it would disturb a job, or bring an interpreter's own voice back.
 - Show each new plan's prompts at once. When a partner switches on, the tired interpreter may have to wait for someone else.
 - The calls allocate, so make them on a control thread, one at a time, and not in the audio callback. A plan is a copy, which can go to another thread. An event and its plan take about 2 µs with 6 interpreters, and under 200 µs with 600.
-- An event that makes no sense, such as a button at an empty seat, is refused. A malformed one, such as a language number that doesn't exist or a time beyond ±2^60 µs, aborts the process unless the call is inside `switchboard_TRY`. That includes `INT64_MAX` as a turn that never ends. An allowance that's out of range is always just refused.
+- An event that makes no sense, such as a button at an empty seat, is refused. A malformed one, such as a language number that doesn't exist or a time beyond ±2^60 µs, aborts the process unless the call is inside `switchboard_TRY`. That includes `INT64_MAX` as a turn that never ends. An allowance that's out of range is always just refused. If `switchboard_TRY` was given a heap, a stopped call loses that heap's switchboard and plans too.
 - Running out of memory aborts too, unless the call is inside `switchboard_TRY`. If it stops `report` or `pass_time`, the switchboard may be half changed, so begin a new one.
 
 ### Timing a finishing
@@ -47,46 +47,46 @@ The library has no clock, so a finishing only runs out when the daemon calls `pa
 NOTES.md has the decisions that the spec left open, such as how a handover goes, and the rules on finishing and listening.
 
 ## What's proved
-These hold with any number of interpreters. The claims are in switchboard.stet, and event_rules.stet, rules.stet, finishing_rules.stet, listening_rules.stet and fatigue.stet define their terms.
+These hold with any number of interpreters, for well-formed calls. A malformed one aborts, as described above, and isn't refused. The claims are in switchboard.stet, and event_rules.stet, rules.stet, finishing_rules.stet, listening_rules.stet and fatigue.stet define their terms.
 
 Of every call:
 - A meeting begins with an empty room, nobody tired or finishing, and the channels, turn, rest and allowance that were asked for. An allowance is accepted exactly when it's from zero to 60 seconds.
 - Every valid event is accepted and recorded exactly: who has the floor, each declared language, who has joined, who is on air and each choice of channel. Any other is refused with the right reason, and changes nothing.
 - Time with a job while someone has the floor is counted as work, and only an unbroken rest clears it. No event changes the count. A negative time is refused, and changes nothing.
-- Passing time takes nobody's job, and how tired someone at work is makes no difference to who has one after an event. Nor does the allowance, or who is finishing.
-- No well-formed call panics.
+- Passing time takes nobody's job. When an event gives out the jobs, it makes no difference how tired those at work are, what the allowance is, or who is finishing.
+- No call panics, unless memory runs out.
 
-Of listening to a channel:
-- A seat shows its interpreter's choice. Nobody has one on joining, and only choosing, clearing or leaving changes it.
-- Someone who has a choice, and has no job and no finishing source, hears what that channel's listeners hear, unless it's unserved or would bring their own output back. Every other headset is as it would be if nobody had chosen.
-- Nobody hears their own output, whatever anyone has chosen, and no headset plays a microphone that's off.
-- Channels, jobs, prompts, finishing and the request to pause are as they would be if nobody had chosen, both now and after any later calls.
-
-The rest are about the plan that the meeting would have if nobody had chosen, so only what they say of headsets can differ in the real one.
-
-Of finishing:
-- When a language leaves the floor, everyone who was on a channel directly or by relay begins finishing there, unless the allowance is zero. Nobody else ever begins. A direct interpreter gets one allowance, and a relay two.
-- It ends exactly when the time runs out, or they press "finished", switch off or leave, or their language has the floor and their job is on the same channel. Until then their time only changes by passing, except that a relay has one allowance from when its source stops. So it lasts two allowances at most.
-- Whoever is finishing is on air, speaks their channel's language, and is heard on that channel and no other. Their seat shows the channel and the time left.
-- Nobody hears their own output while people finish, and no headset plays a microphone that's off.
-- Every other channel is as it would be with no allowance, or is waiting, exactly when NOTES.md says that its job has to. Headsets are as they would be too, apart from the two exceptions there.
-- Jobs, prompts and the request to pause are always those of the plan with no allowance. While nobody is finishing, the whole plan is.
-
-Of the sound in the plan with no allowance:
-- An interpreter never hears their own output, directly or through a relay.
-- Each channel has exactly one source, or is reported as unserved with a true reason. The source is the speaker, if they declared that language, or else an interpreter who is on air, speaks it, and hears a source in a language that they understand.
-- An interpreter who is given a job is the source of that channel.
+Of every plan:
+- Headsets never make a loop: nobody is played their own microphone, directly or through other interpreters. Someone who has just stopped can still choose the channel of a relay who's finishing their last sentence.
+- Each channel has exactly one source, or is reported as unserved.
 - No channel or headset plays a microphone that's off.
-- An interpreter who understands the speaker hears the floor. Any other hears a direct channel that they understand, or the floor if there's none.
-- A channel is only relayed if nobody on air could do it directly, apart from the one interpreter who feeds the relay and whom nobody on air could replace.
-- As many channels are served as the interpreters on air can serve, directly or by a relay from another of the meeting's channels.
-- While someone has the floor, the chair is asked to pause exactly when one of the meeting's channels is unserved.
-
-Of every plan's prompts:
 - Everyone who has a job and has worked a turn is told to hand over, or that there's no relief. Nobody else is.
-- If a tired interpreter has a fresh partner with no job, they're told to hand over to someone who can do their job. The only exception is when each such partner is asked to relieve the other booth, or is called on air during a pause.
+- If a tired interpreter at work has a fresh partner with no job, they're told to hand over to someone who can do their job. The only exception is when each such partner is asked to relieve the other booth, or is called on air during a pause.
 - A swap is put to both partners, and each is told the other's microphone.
 - Nobody who's tired is asked to start work.
+
+A plan is made in three steps, and each step changes the one before only as its list says.
+
+First, the jobs are given out, as if nobody were finishing or had chosen a channel:
+- A channel's source is the speaker, if they declared that language, or else an interpreter who is on air, speaks it, and hears a source in a language that they understand. An unserved channel gives a true reason.
+- An interpreter who is given a job is the source of that channel.
+- An interpreter who understands the speaker hears the floor. Any other hears a direct channel that they understand, or the floor if there's none.
+- A channel is only relayed if nobody on air could do it directly, apart from the one interpreter who feeds the relay and whom nobody on air could replace.
+- Once the speaker's language is declared, as many channels are served as the interpreters on air can serve, directly or by a relay from another of the meeting's channels.
+- While someone has the floor, the chair is asked to pause exactly when one of the meeting's channels is unserved at this step.
+
+Second, interpreters finish their sentences:
+- When a language leaves the floor, everyone who was on a channel directly or by relay begins finishing there, unless the allowance is zero. Nobody else ever begins. A direct interpreter gets one allowance, and a relay two.
+- It ends exactly when the time runs out, or they press "finished", switch off or leave, or their language has the floor and their job is on the same channel. Until then their time only counts down, except that a relay has one allowance from when its source stops. So it lasts two allowances at most.
+- Whoever is finishing is on air, speaks their channel's language, and is heard on that channel and no other. Their seat shows the channel and the time left.
+- Every other channel is unchanged, unless NOTES.md says that its job has to wait. Then it's unserved as waiting.
+- Headsets change in just two ways. A finishing relay hears their source, until that source stops. Anyone else hears the floor in place of an interpreter who isn't yet on their job's channel, or is finishing an earlier language.
+- Jobs, prompts and the request to pause don't change, so a wait never asks for a pause. While nobody is finishing, nothing changes.
+
+Third, choices of channel are played:
+- A seat shows its interpreter's choice. Nobody has one on joining, and only choosing, clearing or leaving changes it.
+- Someone with a choice and no job hears what that channel's listeners hear, unless it's unserved, it would make a loop, or they're a relay who still hears their finishing source. No other headset changes.
+- Channels, jobs, prompts, finishing and the request to pause are as they would be if nobody had chosen, both now and after any later calls.
 
 ## What's only tested
 - What follows when a swap is obeyed. Switching off when told to leaves no channel without a job and puts nobody tired to work, and obeying every prompt relieves everyone who can be relieved, apart from the delay that NOTES.md describes. A swap that needs a relay or a change of channel is also tried out at run time, before it's offered.
