@@ -28,6 +28,9 @@ pub const claire = between(13, [:english, :french])
 pub const ida = between(21, [:indigenous, :english])
 pub const joanasie = between(22, [:indigenous, :english])
 
+// One who has no English.
+pub const mary = between(23, [:indigenous, :french])
+
 // Two who have all three languages.
 pub const tina = between(31, Language.all)
 pub const ulaayu = between(32, Language.all)

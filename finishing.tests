@@ -1,4 +1,4 @@
-import ./cast { anne, benoit, ida, joanasie, one_way, set_of }
+import ./cast { anne, benoit, ida, joanasie, mary, one_way, set_of, tina }
 import ./language { Interpreter }
 import ./plan { Feed, Seat }
 import ./room { Declaration, Event }
@@ -13,10 +13,11 @@ const stray: Mic = 4
 const waiting = Feed.unserved(:waiting)
 const not_offered = Feed.unserved(:not_offered)
 
-// Returns a meeting in which `speaker` has the floor. It has an Indigenous channel if Ida is there.
+// Returns a meeting in which `speaker` has the floor. It has an Indigenous channel if Ida or Tina
+// is there.
 fn meeting(on_air: [Interpreter], speaker: Mic, allowance: Duration = 4s) -> Switchboard {
   var board = Switchboard(Settings {
-    has_indigenous_channel: on_air.has(ida),
+    has_indigenous_channel: on_air.has(ida) or on_air.has(tina),
     turn: 30m,
     rest: 10m,
     allowance: allowance.micros(),
@@ -310,4 +311,64 @@ test "a relay doesn't go back to a source who begins finishing again" {
   board.report(:speaker_on(stray))
   expect board.time_left(ida) == 4s
   expect board.time_left(anne) == 3s and board.seat(anne).hears == stray
+}
+
+// Returns a meeting in which Anne has just switched on, a minute into an English speech.
+fn meeting_that_anne_joins(on_air: [Interpreter], allowance: Duration = 4s) -> Switchboard {
+  var board = meeting(on_air, english, allowance)
+  board.report(:joined(anne))
+  board.pass_time(1m)
+  expect board.plan().channels[Int(Language.french)] == :direct(tina.mic)
+  board.report(:interpreter_on(anne.mic))
+  board
+}
+
+test "someone who's moved finishes on their old channel" {
+  var board = meeting_that_anne_joins([tina])
+  board.expect_channels([:floor(english), :finishing(tina.mic), waiting])
+  expect board.time_left(tina) == 4s
+  expect board.seat(tina).job?.into == :indigenous and board.seat(anne).job?.into == :french
+
+  if each(true, false) { board.pass_time(4s) } else { board.report(:finished(tina.mic)) }
+  board.expect_channels([:floor(english), :direct(anne.mic), :direct(tina.mic)])
+}
+
+test "with an allowance of zero, a move is made at once" {
+  board = meeting_that_anne_joins([tina], allowance: 0s)
+  board.expect_channels([:floor(english), :direct(anne.mic), :direct(tina.mic)])
+}
+
+test "a relay whose source is moved finishes one allowance after them" {
+  var board = meeting_that_anne_joins([tina, mary])
+  board.expect_channels([:floor(english), :finishing(tina.mic), :finishing(mary.mic)])
+  expect board.time_left(tina) == 4s and board.time_left(mary) == 8s
+  expect board.seat(mary).hears == tina.mic
+
+  board.pass_time(4s)
+  board.expect_channels([:floor(english), :direct(anne.mic), :finishing(mary.mic)])
+  board.pass_time(4s)
+  board.expect_channels([:floor(english), :direct(anne.mic), :direct(tina.mic)])
+}
+
+test "a relay whose source switches off finishes, until the source is back" {
+  var board = meeting([anne, ida], french)
+  board.pass_time(1m)
+  board.report(:interpreter_off(anne.mic))
+  expect board.plan().channels == [:unserved(:no_interpreter), :floor(french), :finishing(ida.mic)]
+  expect board.plan().should_pause
+  expect board.time_left(ida) == 4s and board.seat(ida).hears == french
+
+  board.pass_time(1s)
+  board.report(:interpreter_on(anne.mic))
+  board.expect_channels([:direct(anne.mic), :floor(french), :relay(ida.mic)])
+  expect board.plan().seats.all(seat => seat.finishing is none)
+}
+
+test "a move during a silence leaves nothing to finish" {
+  var board = meeting([tina], english)
+  board.report(:speaker_off(english))
+  board.pass_time(4s)
+  board.report(:joined(anne))
+  board.report(:interpreter_on(anne.mic))
+  board.expect_channels([:unserved(:no_speaker), :direct(anne.mic), :direct(tina.mic)])
 }
