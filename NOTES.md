@@ -14,6 +14,7 @@
 8. Finishing only delays. It lasts two allowances at most, and whenever nobody is finishing, the plan is the one that the meeting would have with no allowance.
 9. A choice of channel affects only headsets. Channels, jobs, prompts, finishing and the request to pause are as they would be if nobody had chosen.
 10. Anyone who has a job, or has no choice, hears what they would if nobody had chosen.
+11. With an allowance, an interpreter who stays on air is never taken off a channel, while someone has the floor, without time to finish.
 
 ## Other rules
 The floor:

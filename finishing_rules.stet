@@ -129,6 +129,22 @@ pub spec fn suits_each_headset(plan: Plan, plain: Plan, finishers: [Finisher]) -
   }
 }
 
+// Rule 11. Whoever was `shown` on a channel while someone had the floor, and is still on air, has
+// that channel's job in the `next` plan, or else at least an allowance to finish there.
+pub spec fn cuts_nobody_off(shown: Plan, next: Plan, room: Room, allowance: Duration) -> Bool {
+  every channel in Language.all, who in room.on_air, seat in next.seats {
+    if shown.floor is not none
+        and feed_of(shown, channel) is :direct(mic) | :relay(mic)
+        and mic == who.mic
+        and mic == seat.mic {
+      seat.job?.into == channel
+        or (feed_of(next, channel) == :finishing(mic)
+          and seat.finishing is some(countdown)
+          and countdown.time_left >= allowance)
+    }
+  }
+}
+
 // The rest say who is finishing after an accepted event or some time, given who was before.
 
 // Returns the language that left the floor, if one did.

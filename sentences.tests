@@ -132,6 +132,29 @@ fn Meeting.check_sound(self, plan: Plan) {
   expect plan.seats.all(seat => seat.hears == plan.floor or heard.any(mic => seat.hears == mic))
 }
 
+// Whoever was heard on a channel while someone had the floor is heard there after any event, unless
+// they went off air. The one exception is a relay who keeps their job, and waits for a new source.
+fn Meeting.check_nobody_is_cut_off(self, before: Plan, plan: Plan) {
+  if @allowance == 0 or before.floor is none { return }
+
+  for channel in Language.all {
+    was = before.channels[Int(channel)]
+    :direct(mic) | :relay(mic) = was else continue
+    if not @model.switched_on.has(mic) { continue }
+
+    seat = plan.seats.first_where(each => each.mic == mic) else panic("they're on air")
+    feed = plan.channels[Int(channel)]
+    if seat.finishing is some(countdown) {
+      expect feed == :finishing(mic) and countdown.time_left >= @allowance * 1s
+    } else if was is :relay(_) and feed == :unserved(:waiting) {
+      expect seat.job?.into == channel
+        and not @model.switched_on.any(on => hears(before, mic) == on)
+    } else {
+      expect feed == was
+    }
+  }
+}
+
 // The floor changes hands far more often than in model.tests, so that finishings overlap.
 pub fn draw_busy_event(edit rng: random.Rng, plan: Plan) -> Event {
   mic = Mic(1 + rng.below(4))
@@ -157,8 +180,10 @@ test "finishing agrees with the model, and only delays" (seed: u32) {
       board.pass_time(seconds * 1s)
       meeting.wait(seconds)
     } else {
-      event = draw_busy_event(edit rng, board.plan())
+      before = board.plan()
+      event = draw_busy_event(edit rng, before)
       if meeting.report(event) { board.report(event) } else { expect board.report(event) fails _ }
+      meeting.check_nobody_is_cut_off(before, board.plan())
 
       // Reporting something twice changes nothing, whether or not it's refused.
       var repeated = copy board

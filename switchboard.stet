@@ -154,6 +154,10 @@ export fn Switchboard.report(edit self, event: Event) fails Refusal {
     )
   }
 
+  claim if allowance > 0s and (old self).plan() returns shown and @plan() returns next {
+    finishing_rules.cuts_nobody_off(shown, next, @room, allowance)
+  }
+
   // No event changes the meeting's channels, its allowance, or how tired anyone is.
   claim @finishing.allowance == old @finishing.allowance
   claim identical(self, Switchboard {
