@@ -2,6 +2,7 @@
 
 ## Open questions
 - **What should someone hear if their chosen channel would bring their own voice back?** An interpreter can be finishing with no job, as everyone who finishes is under an undeclared microphone. They may have chosen the channel that they're finishing on, or that of a relay who still hears them, or two of them may have chosen each other's. The ticket would play those choices, but rule 1 outranks it. So we play what they'd hear with no choice, for as long as there would be a loop. The alternative is simpler, but departs further from the ticket: to play no choice while someone is finishing.
+- **Should a relay who keeps their job get time to finish, if their new source has to wait?** A relay's source switches off, and the partner who replaces them is still finishing an earlier language on another channel. The relay's channel then waits too, and misses the end of their sentence. Rule 11 could be read as forbidding that. But only someone who loses their channel's job begins finishing, and the rules on waiting still apply, so we let it wait. It can only happen within two allowances of a change of language.
 
 ## Rules that must always hold
 1. An interpreter never hears their own output, directly or through a relay, even while people finish, and whatever channel anyone has chosen.
@@ -14,7 +15,7 @@
 8. Finishing only delays. It lasts two allowances at most, and whenever nobody is finishing, the plan is the one that the meeting would have with no allowance.
 9. A choice of channel affects only headsets. Channels, jobs, prompts, finishing and the request to pause are as they would be if nobody had chosen.
 10. Anyone who has a job, or has no choice, hears what they would if nobody had chosen.
-11. With an allowance, an interpreter who stays on air is never taken off a channel, while someone has the floor, without time to finish.
+11. With an allowance, an interpreter who stays on air is never taken off a channel, while someone has the floor, without time to finish. A relay who keeps their job may still have to wait for a new source.
 
 ## Other rules
 The floor:
@@ -42,9 +43,10 @@ Interpreters:
 Finishing:
 - A meeting's allowance is from zero to 60 seconds, and any other length is refused. With zero, nobody ever finishes.
 - Finishing begins when a language leaves the floor, for a silence, another language or an undeclared microphone. Everyone whose job had started keeps their channel, even against the new speaker. The channel is reported as finishing, and their seat shows the channel and the time left.
+- While the language on the floor stays the same, finishing also begins for anyone whose job had started, and who stays on air but no longer has a job on that channel. That covers a move, a relay who's replaced, and a relay whose source switches off. Nobody begins in this way during a silence.
 - A job that starts during a silence has nothing to finish when another language follows, since no language leaves the floor then.
-- A direct interpreter has one allowance. A relay interpreter hears their source until the source stops finishing, for whatever reason, and has one allowance from then. Their time left includes their source's. Time runs through silences, and a further change of language neither restarts nor shortens it.
-- Finishing ends in four ways: the time left reaches zero; the interpreter presses "finished"; they switch off or leave; or the language that they're finishing has the floor again and their job is on the same channel, whichever of those two comes last.
+- A relay interpreter whose source begins finishing with them hears that source until the source stops finishing, for whatever reason, and has one allowance from then. Their time left includes their source's. Anyone else has one allowance. Time runs through silences, and a further change of language neither restarts nor shortens it.
+- Finishing ends in four ways: the time left reaches zero; the interpreter presses "finished"; they switch off or leave; or the language that they're finishing has the floor and their job is on the same channel, whichever of those two comes last.
 - That last way ends a relay interpreter's finishing even if their job must then wait for its source. Their channel waits too, and misses the end of the old sentence.
 - "Finished" changes nothing if the interpreter isn't finishing, and is refused at an empty seat.
 - A job starts when its interpreter isn't finishing and nobody is finishing on its channel. A relay also needs a source who can be heard, and waits again if it's given one who can't. Until then the channel is unserved as waiting, unless someone is finishing on it.

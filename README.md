@@ -1,5 +1,5 @@
 # Interpreted Meeting Switchboard
-A library for a C audio daemon. It decides which microphone feeds each language channel and each interpreter's headset, in a meeting held in English, French and perhaps an Indigenous language. It builds relays, lets interpreters finish their sentence when the language changes, lets a resting interpreter listen to a channel, prompts tired interpreters to swap, and asks the chair to pause when a language loses coverage. The daemon keeps the sound and the clock.
+A library for a C audio daemon. It decides which microphone feeds each language channel and each interpreter's headset, in a meeting held in English, French and perhaps an Indigenous language. It builds relays, lets interpreters finish their sentence when the language or their channel changes, lets a resting interpreter listen to a channel, prompts tired interpreters to swap, and asks the chair to pause when a language loses coverage. The daemon keeps the sound and the clock.
 
 ## Build it, and run the demo
 ```sh
@@ -42,7 +42,7 @@ out/switchboard.h describes every type. Each name there begins with `switchboard
 The library has no clock, so a finishing only runs out when the daemon calls `pass_time`.
 - After each plan, set a timer for the smallest `finishing.time_left` of any seat, or for the usual second if that's sooner. `next_tick` in the demo works it out. That covers a relay's change of headset too, since its source has a time of their own.
 - When the timer fires, pass the time that a monotonic clock measured, and apply a new plan. A late timer keeps the new speaker off their channel for that much longer, but the lateness doesn't add up: one long step ends the same finishings as several short ones.
-- Pass the time *before* reporting an event. Otherwise the time before a change of language is taken out of the allowance that it begins.
+- Pass the time *before* reporting an event. Otherwise the time before the event is taken out of any allowance that it begins.
 
 NOTES.md has the decisions that the spec left open, such as how a handover goes, and the rules on finishing and listening.
 
@@ -76,7 +76,8 @@ First, the jobs are given out, as if nobody were finishing or had chosen a chann
 - While someone has the floor, the chair is asked to pause exactly when one of the meeting's channels is unserved at this step.
 
 Second, interpreters finish their sentences:
-- When a language leaves the floor, everyone who was on a channel directly or by relay begins finishing there, unless the allowance is zero. Nobody else ever begins. A direct interpreter gets one allowance, and a relay two.
+- With an allowance, no event cuts off someone who was on a channel directly or by relay while someone had the floor, and who stays on air. They have at least an allowance to finish there, or they still have that channel's job.
+- They begin finishing exactly when their language leaves the floor or they lose that job, unless the allowance is zero. Nobody else ever begins. A relay whose source begins with them gets two allowances, and anyone else one.
 - It ends exactly when the time runs out, or they press "finished", switch off or leave, or their language has the floor and their job is on the same channel. Until then their time only counts down, except that a relay has one allowance from when its source stops. So it lasts two allowances at most.
 - Whoever is finishing is on air, speaks their channel's language, and is heard on that channel and no other. Their seat shows the channel and the time left.
 - Every other channel is unchanged, unless NOTES.md says that its job has to wait. Then it's unserved as waiting.
@@ -93,6 +94,7 @@ Third, choices of channel are played:
 - Which partner is asked, that a relay or a change of channel is offered when no partner is spare, and that a resting interpreter is called on air when that would serve a language or end a relay.
 - Who gets a channel when several could, which channel wins a tie, and that interpreters aren't moved between channels for nothing.
 - That an event reported twice changes nothing. With no allowance and no choices, that an undeclared microphone leaves no trace once it's off, apart from the time that it took, and that headsets only change when the floor or a channel does.
+- That someone who keeps their channel's job goes on being heard there, unless they're a relay who has to wait for a new source.
 - That two whole meetings, with and without an allowance, have the same plans whenever nobody is finishing. The proofs are about one call at a time.
 - That someone who has stopped and is still tired is only put back to work to serve a channel or end a relay.
 - That it's whoever joined last who goes without, when several choices would make a loop together.

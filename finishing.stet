@@ -1,5 +1,5 @@
-// Who is finishing a sentence, after the language that they were interpreting has left the floor.
-// Routing knows nothing of this, so finishing can only delay a job.
+// Who is finishing a sentence, after their language has left the floor or they've lost their
+// channel. Routing knows nothing of this, so finishing can only delay a job.
 
 import ./finishing_rules
 import ./language { Language, Mic }
@@ -12,7 +12,7 @@ pub data Finisher {
   mic: Mic,
   // The job that they had. They keep its channel.
   job: Job,
-  // The language that left the floor.
+  // The language that had the floor when they began.
   language: Language,
   // Whom a relay interpreter goes on hearing. It's none once that source has stopped finishing.
   source: Mic?,
@@ -105,14 +105,19 @@ pub spec fn Finishing.begins_as(
     }
 }
 
+// Whether nobody is finishing the language on a channel where they have its job.
+pub spec fn Finishing.has_nobody_due_back(self, language: Language, routes: [Route]) -> Bool {
+  every each in @finishers, route in routes {
+    if route.mic == each.mic and route.job.into == each.job.into { each.language != language }
+  }
+}
+
 // Lets everyone who was interpreting a language finish it. The `routes` are those that it had.
 pub fn Finishing.begin(edit self, language: Language, routes: [Route]) {
   proved require are_routes_for(language, routes)
 
   // So a relay that has started has a source who begins finishing with it.
-  proved require every each in @finishers, route in routes {
-    if route.mic == each.mic and route.job.into == each.job.into { each.language != language }
-  }
+  proved require @has_nobody_due_back(language, routes)
 
   claim (old self).begins_as(language, routes, @finishers)
   claim every each in @finishers {

@@ -372,3 +372,15 @@ test "a move during a silence leaves nothing to finish" {
   board.report(:interpreter_on(anne.mic))
   board.expect_channels([:unserved(:no_speaker), :direct(anne.mic), :direct(tina.mic)])
 }
+
+test "a relay who keeps their job doesn't finish, even if their new source has to wait" {
+  var board = meeting([into_english, ida, anne], french)
+  board.report(:speaker_on(elder))
+  board.pass_time(4s)
+  board.expect_channels([:direct(into_english.mic), :relay(anne.mic), :finishing(ida.mic)])
+
+  board.report(:interpreter_off(into_english.mic))
+  board.expect_channels([waiting, waiting, :finishing(ida.mic)])
+  board.pass_time(4s)
+  board.expect_channels([:direct(ida.mic), :relay(anne.mic), :floor(elder)])
+}

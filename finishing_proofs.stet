@@ -4,38 +4,70 @@
 
 import ./event_rules { follows_on_air }
 import ./finishing { Finishing, are_routes_for, finisher_for }
-import ./finishing_rules { begins_rightly, ends_rightly, is_able, is_finishing, is_new }
+import ./finishing_rules {
+  begins_rightly, ends_rightly, is_able, is_displaced, is_finishing, is_new,
+}
 import ./language { Language, Languages }
 import ./plan { Plan }
 import ./room { Event, Room }
 import ./routing { Route, route_into }
 
-// The jobs that have started are the ones that the plan showed on the channels.
-pub proof fn the_started_begin(
+// The jobs that had started are the ones that the plan showed on the channels, and those who stay
+// finishing are the ones who were displaced.
+pub proof fn the_displaced_begin(
   shown: Plan,
-  language: Language,
+  had_floor: Language?,
+  old_routes: [Route],
+  room: Room,
   routes: [Route],
   before: Finishing,
   begun: Finishing,
+  after: Finishing,
 ) {
-  require are_routes_for(language, routes)
-  require before.begins_as(language, routes, begun.finishers)
-
-  spec is_shown = shown.shows_started(routes, before)
-    and finishing_rules.plays_each_finisher(shown, before.finishers)
-  claim if is_shown {
-    begins_rightly(shown, language, before.allowance, before.finishers, begun.finishers)
+  require before.allowance == begun.allowance and begun.follows_as(room, routes, after.finishers)
+  require routing.are_distinct(routes) and match had_floor {
+    some(language) => {
+      are_routes_for(language, old_routes)
+        and before.begins_as(language, old_routes, begun.finishers)
+        and before.has_nobody_due_back(language, old_routes)
+    }
+    none => begun.finishers == before.finishers
   }
 
-  prove every route in routes { route_into(routes, route.job.into) == route }
-  prove every route in routes {
-    if is_shown and before.has_started(route, routes) {
-      is_new(
-        finisher_for(route, language, routes, before.allowance),
-        shown,
-        language,
-        before.allowance,
-      )
+  spec is_shown = had_floor is none or (shown.shows_started(old_routes, before))
+  claim if is_shown {
+    begins_rightly(
+      shown, had_floor, room, routes, before.allowance, before.finishers, after.finishers,
+    )
+  }
+
+  language = had_floor else return
+  if not is_shown { return }
+
+  prove every route in old_routes { route_into(old_routes, route.job.into) == route }
+  prove every route in old_routes {
+    if before.has_started(route, old_routes) {
+      finisher_for(route, language, old_routes, before.allowance).stays(room, routes)
+        == is_displaced(route.job.into, shown, had_floor, room, routes)
+    }
+  }
+
+  prove every route in old_routes, source in old_routes {
+    if before.has_started(route, old_routes) and source.job.into == route.job.from {
+      before.has_started(source, old_routes)
+    }
+  }
+
+  prove every route in old_routes {
+    if before.allowance > 0s and before.has_started(route, old_routes) {
+      is_finishing(after.finishers, route.mic)
+        == is_displaced(route.job.into, shown, had_floor, room, routes)
+    }
+  }
+
+  prove every route in old_routes, now in after.finishers {
+    if before.has_started(route, old_routes) and now.mic == route.mic {
+      now.job == route.job and is_new(now, shown, had_floor, room, routes, before.allowance)
     }
   }
 }
@@ -61,7 +93,7 @@ pub proof fn those_who_stay_are_able(
   }
 }
 
-// Nobody who has just begun is stopped, and anyone else only in one of the rule's ways.
+// Someone who was finishing already only stops in one of the rule's ways.
 pub proof fn only_the_ended_stop(
   event: Event,
   room: Room,
@@ -78,20 +110,11 @@ pub proof fn only_the_ended_stop(
       == not (event is :interpreter_off(mic) | :left(mic) and mic == each.mic)
   }
 
-  require every each in begun.finishers {
-    before.finishers.has(each)
-      or (room.floor_language() != each.language and event is not :interpreter_off(_) | :left(_))
-  }
-
   require every each in begun.finishers, source in before.finishers {
     if each.source == source.mic { before.finishers.has(each) }
   }
 
   claim ends_rightly(event, room, routes, before.allowance, before.finishers, after.finishers)
-  claim every each in begun.finishers { before.finishers.has(each) or after.finishers.has(each) }
-  claim every each in after.finishers {
-    is_finishing(before.finishers, each.mic) or begun.finishers.has(each)
-  }
 }
 
 // The code's test of who can be heard agrees with the rule's.

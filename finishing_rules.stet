@@ -147,48 +147,85 @@ pub spec fn cuts_nobody_off(shown: Plan, next: Plan, room: Room, allowance: Dura
 
 // The rest say who is finishing after an accepted event or some time, given who was before.
 
-// Returns the language that left the floor, if one did.
-pub spec fn language_that_left(before: Room, after: Room) -> Language? {
-  language = try before.declared.get(try before.speakers.last())
-  if has_floor(language, after) { none } else { language }
+pub spec fn language_on_floor(room: Room) -> Language? {
+  room.declared.get(try room.speakers.last())
 }
 
-spec fn has_floor(language: Language, room: Room) -> Bool {
-  room.speakers.last() is some(mic) and room.declared.get(mic) == language
+// Whether a language has the floor, and an interpreter's job is on this channel.
+spec fn carries_on(
+  mic: Mic,
+  channel: Language,
+  language: Language,
+  room: Room,
+  routes: [Route],
+) -> Bool {
+  language_on_floor(room) == language
+    and any route in routes { route.mic == mic and route.job.into == channel }
 }
 
-// Everyone who was `shown` at work on a channel begins finishing there, and nobody else begins.
+// Whether someone was `shown` at work on a channel while a language had the floor, and is still on
+// air, but that language has left or their job has.
+pub spec fn is_displaced(
+  channel: Language,
+  shown: Plan,
+  had_floor: Language?,
+  room: Room,
+  routes: [Route],
+) -> Bool {
+  had_floor is some(language)
+    and feed_of(shown, channel) is :direct(mic) | :relay(mic)
+    and (any who in room.on_air { who.mic == mic })
+    and not carries_on(mic, channel, language, room, routes)
+}
+
+// Everyone who's displaced begins finishing on their channel, and nobody else begins.
 pub spec fn begins_rightly(
   shown: Plan,
-  left: Language?,
+  had_floor: Language?,
+  room: Room,
+  routes: [Route],
   allowance: Duration,
   before: [Finisher],
   after: [Finisher],
 ) -> Bool {
   (every channel in Language.all {
-    if left is not none and allowance > 0s and feed_of(shown, channel) is :direct(_) | :relay(_) {
+    if allowance > 0s and is_displaced(channel, shown, had_floor, room, routes) {
       any now in after {
-        now.job.into == channel and is_new(now, shown, left, allowance)
+        now.job.into == channel and is_new(now, shown, had_floor, room, routes, allowance)
       }
     }
   })
     and every now in after {
-      is_finishing(before, now.mic) or is_new(now, shown, left, allowance)
+      is_finishing(before, now.mic) or is_new(now, shown, had_floor, room, routes, allowance)
     }
 }
 
-// A direct interpreter begins with one allowance. A relay begins with two, and keeps their source.
-pub spec fn is_new(now: Finisher, shown: Plan, left: Language?, allowance: Duration) -> Bool {
-  left == now.language and match feed_of(shown, now.job.into) {
-    :direct(mic) => now.mic == mic and now.source is none and now.time_left == allowance
-    :relay(mic) => {
-      now.mic == mic
-        and now.time_left == allowance * 2
-        and feed_of(shown, now.job.from) is :direct(source) | :finishing(source)
-        and now.source == source
+// A relay whose source is displaced too begins with two allowances, and keeps that source. Anyone
+// else begins with one.
+pub spec fn is_new(
+  now: Finisher,
+  shown: Plan,
+  had_floor: Language?,
+  room: Room,
+  routes: [Route],
+  allowance: Duration,
+) -> Bool {
+  is_alone = now.source is none and now.time_left == allowance
+  had_floor == now.language
+    and is_displaced(now.job.into, shown, had_floor, room, routes)
+    and match feed_of(shown, now.job.into) {
+      :direct(mic) => now.mic == mic and is_alone
+      :relay(mic) => {
+        now.mic == mic
+          and feed_of(shown, now.job.from) is :direct(source)
+          and if is_displaced(now.job.from, shown, had_floor, room, routes) {
+            now.source == source and now.time_left == allowance * 2
+          } else {
+            is_alone
+          }
+      }
+      else => false
     }
-    else => false
-  }
 }
 
 // Rule 7. An event ends a finishing in just three ways. The fourth is by time.
@@ -220,8 +257,7 @@ pub spec fn goes_on(was: Finisher, allowance: Duration, after: [Finisher]) -> Bo
 
 spec fn is_ended(was: Finisher, event: Event, room: Room, routes: [Route]) -> Bool {
   (event is :finished(mic) | :interpreter_off(mic) | :left(mic) and mic == was.mic)
-    or (has_floor(was.language, room)
-      and any route in routes { route.mic == was.mic and route.job.into == was.job.into })
+    or carries_on(was.mic, was.job.into, was.language, room, routes)
 }
 
 // Rules 7 and 8. Time ends a finishing exactly when it runs out, and begins none.

@@ -17,7 +17,7 @@ pub type Feed =
   // An interpreter who hears another interpreter.
   | relay(Mic)
   | unserved(Reason)
-  // An interpreter who is finishing a language that left the floor.
+  // An interpreter who is finishing their sentence, though the language or their job has changed.
   | finishing(Mic)
 
 pub type Reason =

@@ -44,11 +44,15 @@ fn Meeting.report(edit self, event: Event) -> Bool {
   if not @model.apply(event) { return false }
   if event is not :finished(_) { @plain.report(event) }
 
-  if was_on_floor is some(language) and @on_floor() != language and @allowance > 0 {
-    for channel in Language.all {
-      feed = before.channels[Int(channel)]
-      :direct(mic) | :relay(mic) = feed else continue
-      source = if feed is :relay(_) { hears(before, mic) } else { none }
+  if was_on_floor is some(language) and @allowance > 0 {
+    displaced = Language.all.filter_map(channel => {
+      :direct(mic) | :relay(mic) = before.channels[Int(channel)] else return none
+      carries_on = @on_floor() == language and job_channel(@plain.plan(), mic) == channel
+      if carries_on or not @model.switched_on.has(mic) { none } else { (mic, channel) }
+    })
+
+    for (mic, channel) in displaced {
+      source = displaced.first_where(other => hears(before, mic) == other.0)?.0
       @sentences.push(Sentence { mic, channel, language, source, seconds: @allowance })
     }
   }

@@ -141,7 +141,9 @@ export fn Switchboard.report(edit self, event: Event) fails Refusal {
   claim if succeeds and (old self).plan() returns shown {
     finishing_rules.begins_rightly(
       shown,
-      finishing_rules.language_that_left(old @room, @room),
+      finishing_rules.language_on_floor(old @room),
+      @room,
+      @routes,
       allowance,
       were_finishing,
       @finishing.finishers,
@@ -181,18 +183,9 @@ export fn Switchboard.report(edit self, event: Event) fails Refusal {
   // These leave the room as it was, so the jobs aren't given out again.
   if event is :finished(_) | :chose(_) | :cleared_choice(_) { return }
 
-  spec left = finishing_rules.language_that_left(old @room, @room)
-  prove left == if @room.floor_language() != had_floor { had_floor } else { none }
-  if had_floor is some(language) and @room.floor_language() != language {
-    @finishing.begin(language, @routes)
-    proof finishing_proofs.the_started_begin(
-      (old self).plan(),
-      language,
-      @routes,
-      old @finishing,
-      @finishing,
-    )
-  }
+  // Everyone at work begins finishing, and `follow` ends that at once for those who carry on. So
+  // it makes no difference why someone lost their channel.
+  if had_floor is some(language) { @finishing.begin(language, @routes) }
 
   if @room.last_spoken is some(spoken) {
     @routes = routing.reroute(@offered, spoken, @room.on_air, @routes, @fatigue)
@@ -218,9 +211,16 @@ export fn Switchboard.report(edit self, event: Event) fails Refusal {
     begun,
     @finishing,
   )
-  prove if (old self).plan() returns shown {
-    finishing_rules.begins_rightly(shown, left, allowance, were_finishing, @finishing.finishers)
-  }
+  proof finishing_proofs.the_displaced_begin(
+    (old self).plan(),
+    had_floor,
+    old @routes,
+    @room,
+    @routes,
+    old @finishing,
+    begun,
+    @finishing,
+  )
 }
 
 // Says how many microseconds have passed since the last call, or since the meeting began. Call it
@@ -278,6 +278,7 @@ export fn Switchboard.plan(self) -> Plan {
 
   // What `report` and `pass_time` go by is still shown.
   claim finishing_rules.plays_each_finisher(result, @finishing.finishers)
+  claim finishing_rules.shows_each_finisher(result, @finishing.finishers, @finishing.allowance)
   claim rules.shows_the_room(result, @room)
   claim result.shows_started(@live_routes(), @finishing)
   claim every seat in result.seats { seat.job == routing.route_of(@live_routes(), seat.mic)?.job }

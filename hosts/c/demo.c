@@ -150,8 +150,9 @@ int main(void) {
   REPORT(board, interpreter_on, BENOIT);
   REPORT(board, interpreter_off, ANNE);
   REPORT(board, left, IDA);
-  show(board, "Benoit takes over from Anne, and then Ida's connection drops.");
+  show(board, "Benoit takes over from Anne. Then Ida's connection drops, and he finishes her last sentence.");
 
+  let_finish(board, BENOIT);
   REPORT(board, cleared_choice, BENOIT);
   join(board, TINA, (switchboard_Languages){.english = true, .french = true, .indigenous = true});
   show(board, "Benoit clears his choice, and Tina sits down. She has all three languages.");
@@ -162,7 +163,10 @@ int main(void) {
   pass_time(board, 10 * minute);
   join(board, IDA, (switchboard_Languages){.english = true, .indigenous = true});
   REPORT(board, interpreter_on, IDA);
-  show(board, "Ida is back ten minutes later, which frees Tina to do French directly.");
+  show(board, "Ida is back ten minutes later. Tina and Benoit finish before their channels change hands.");
+
+  let_finish(board, BENOIT);
+  show(board, "Tina is now free to do French directly.");
 
   switchboard_drop_Switchboard(board);
 }

@@ -46,12 +46,12 @@ Benoit listens to the French channel, to pick up Anne's terms before he takes ov
     Benoit hears Anne  [chose French]  [take over from Anne]
     Ida hears Elder, Inuktitut into English  [tired, with no relief]
 
-Benoit takes over from Anne, and then Ida's connection drops.
+Benoit takes over from Anne. Then Ida's connection drops, and he finishes her last sentence.
   English    UNSERVED: no interpreter
-  French     UNSERVED: no interpreter
+  French     Benoit, finishing
   Inuktitut  Elder, on the floor
     Anne hears Elder
-    Benoit hears Elder  [chose French]
+    Benoit hears Elder  [chose French]  [finishing on French, 4 s left]
   CHAIR, PLEASE PAUSE
 
 Benoit clears his choice, and Tina sits down. She has all three languages.
@@ -71,7 +71,16 @@ Tina switches on.
     Benoit hears Tina, English into French
     Tina hears Elder, Inuktitut into English
 
-Ida is back ten minutes later, which frees Tina to do French directly.
+Ida is back ten minutes later. Tina and Benoit finish before their channels change hands.
+  English    Tina, finishing
+  French     Benoit, finishing
+  Inuktitut  Elder, on the floor
+    Anne hears Elder
+    Benoit hears Tina  [finishing on French, 8 s left]
+    Tina hears Elder, Inuktitut into French  [finishing on English, 4 s left]
+    Ida hears Elder, Inuktitut into English
+
+Tina is now free to do French directly.
   English    Ida, direct
   French     Tina, direct
   Inuktitut  Elder, on the floor

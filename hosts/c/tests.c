@@ -80,6 +80,13 @@ static void test_lost_coverage(void) {
 
   switchboard_Plan plan = switchboard_Switchboard_plan(&board);
   EXPECT_FEED(plan, english, unserved, switchboard_Reason_no_interpreter);
+  EXPECT_FEED(plan, french, finishing, ANNE);
+  EXPECT(plan.should_pause);
+  switchboard_drop_Plan(&plan);
+
+  EXPECT(switchboard_Switchboard_pass_time(&board, allowance).kind == switchboard_NothingOrBadTime_ok);
+  plan = switchboard_Switchboard_plan(&board);
+  EXPECT_FEED(plan, english, unserved, switchboard_Reason_no_interpreter);
   EXPECT_FEED(plan, french, unserved, switchboard_Reason_no_interpreter);
   EXPECT(plan.should_pause);
   switchboard_drop_Plan(&plan);
