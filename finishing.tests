@@ -384,3 +384,23 @@ test "a relay who keeps their job doesn't finish, even if their new source has t
   board.pass_time(4s)
   board.expect_channels([:direct(ida.mic), :relay(anne.mic), :floor(elder)])
 }
+
+test "a new language goes to whoever was working, and not to a resting partner's open microphone" {
+  var board = meeting([anne], english)
+  board.pass_time(30m)
+  board.report(:joined(benoit))
+  board.report(:interpreter_on(benoit.mic))
+  board.report(:speaker_off(english))
+  for (speaker, length) in [(elder, 1m), (english, 10m)] {
+    board.report(:speaker_on(speaker))
+    board.pass_time(length)
+    board.report(:speaker_off(speaker))
+  }
+
+  if each(false, true) { board.report(:speaker_on(stray)) }
+  board.report(:speaker_on(french))
+  board.expect_channels([waiting, :finishing(benoit.mic), not_offered])
+  expect board.seat(anne).job is none
+  board.pass_time(4s)
+  board.expect_channels([:direct(benoit.mic), :floor(french), not_offered])
+}
