@@ -16,6 +16,7 @@ fn Meeting.report(edit self, event: Event) {
   expect @model.apply(event)
   @board.report(event)
   @model.check_the_tired_are_spared(before, @board.plan())
+  if event is :declared(_) { @model.check_the_work_is_kept(before, @board.plan()) }
 }
 
 fn Meeting.after(self, event: Event) -> Meeting {

@@ -7,6 +7,7 @@ import ./cast { anne, benoit, ida, joanasie, one_way, set_of, tina, ulaayu }
 import ./language { Interpreter, Language, Mic }
 import ./plan { Plan }
 import ./room { Declaration, Event }
+import ./routing { Job }
 import ./switchboard { Settings, Switchboard }
 
 pub const turn = 6
@@ -169,9 +170,7 @@ pub fn Model.check_prompts(self, plan: Plan) {
     // Nobody goes without relief while a partner has nothing to do.
     if seat.prompt is :no_relief and seat.job is some(job) {
       for other in plan.seats.filter(each => each.job is none and each.prompt is :nothing) {
-        who = @present.get(other.mic) else panic("each seat is someone's")
-        expect @is_tired(who.mic)
-          or not (who.understands.has(job.from) and who.speaks.has(job.into))
+        expect @is_tired(other.mic) or not @can_do(other.mic, job)
       }
     }
   }
@@ -209,6 +208,20 @@ fn Model.fit_to_work(self, before: Plan) -> List<Mic> {
 pub fn Model.check_the_tired_are_spared(self, before: Plan, plan: Plan) {
   fit = @fit_to_work(before)
   expect working(plan).all(mic => fit.has(mic)) or @best(fit) < score(plan)
+}
+
+// At a change of language, an open microphone takes no job from someone who was working.
+pub fn Model.check_the_work_is_kept(self, before: Plan, plan: Plan) {
+  dropped = working(before).filter(mic => @switched_on.has(mic) and not working(plan).has(mic))
+  for seat in plan.seats.filter(each => not working(before).has(each.mic)) {
+    job = seat.job else continue
+    expect not dropped.any(mic => @can_do(mic, job))
+  }
+}
+
+fn Model.can_do(self, mic: Mic, job: Job) -> Bool {
+  who = @present.get(mic) else panic("they've joined")
+  who.understands.has(job.from) and who.speaks.has(job.into)
 }
 
 // A headset only changes when the sound in the room does.
@@ -259,6 +272,10 @@ test "the switchboard agrees with the model" (seed: u32, has_indigenous_channel:
     }
 
     if model.spoken == spoken_before { model.check_nobody_is_moved(before, plan) }
+
+    if spoken_before is not none and model.spoken != spoken_before {
+      model.check_the_work_is_kept(before, plan)
+    }
 
     if spoken_before is not none { model.check_the_tired_are_spared(before, plan) }
     check_headsets_are_steady(before, plan)

@@ -7,7 +7,7 @@ import ./fatigue { Fatigue }
 import ./language { Interpreter, Language, Languages, Mic }
 import ./plan { Feed, Plan }
 import ./room { Room }
-import ./routing { Job }
+import ./routing { Job, Route }
 
 pub spec fn feed_of(plan: Plan, language: Language) -> Feed { plan.channels[Int(language)] }
 
@@ -159,6 +159,22 @@ pub spec fn pauses_when_needed(plan: Plan, offered: Languages, room: Room) -> Bo
       and feed_of(plan, language) is :unserved(_)
       and (plan.floor is not none or (room.spoken is some(spoken) and spoken != language))
   }
+}
+
+// Whether nobody who had no job has one that could be done by a colleague on air who had a job, and
+// is left with none.
+pub spec fn keeps_the_work(before: [Route], after: [Route], on_air: [Interpreter]) -> Bool {
+  every route in after, who in on_air {
+    if not has_job(route.mic, before)
+        and has_job(who.mic, before)
+        and is_able(who, route.job.from, route.job.into) {
+      has_job(who.mic, after)
+    }
+  }
+}
+
+spec fn has_job(mic: Mic, routes: [Route]) -> Bool {
+  any route in routes { route.mic == mic }
 }
 
 // Work is time with a job while someone has the floor.

@@ -130,6 +130,11 @@ export fn Switchboard.report(edit self, event: Event) fails Refusal {
 
   claim if event is :finished(_) { @routes == old @routes }
 
+  // The last declared language outlasts a silence and an undeclared microphone, as the routes do.
+  claim if @room.last_spoken != old @room.last_spoken {
+    rules.keeps_the_work(old @routes, @routes, @room.on_air)
+  }
+
   // Rule 9. Choosing and clearing change nothing else.
   claim if event is :chose(_) | :cleared_choice(_) {
     identical(self, Switchboard { ..old self, choices: @choices })
