@@ -73,6 +73,7 @@ First, the jobs are given out, as if nobody were finishing or had chosen a chann
 - An interpreter who understands the speaker hears the floor. Any other hears a direct channel that they understand, or the floor if there's none.
 - A channel is only relayed if nobody on air could do it directly, apart from the one interpreter who feeds the relay and whom nobody on air could replace.
 - Once the speaker's language is declared, as many channels are served as the interpreters on air can serve, directly or by a relay from another of the meeting's channels.
+- At a change of language, even through a silence or an undeclared microphone, nobody who had no job gets one that could be done by a colleague on air who had a job and is left with none.
 - While someone has the floor, the chair is asked to pause exactly when one of the meeting's channels is unserved at this step.
 
 Second, interpreters finish their sentences:
@@ -92,7 +93,7 @@ Third, choices of channel are played:
 ## What's only tested
 - What follows when a swap is obeyed. Switching off when told to leaves no channel without a job and puts nobody tired to work, and obeying every prompt relieves everyone who can be relieved, apart from the delay that NOTES.md describes. A swap that needs a relay or a change of channel is also tried out at run time, before it's offered.
 - Which partner is asked, that a relay or a change of channel is offered when no partner is spare, and that a resting interpreter is called on air when that would serve a language or end a relay.
-- Who gets a channel when several could, which channel wins a tie, and that interpreters aren't moved between channels for nothing.
+- Who else gets a channel when several could, which channel wins a tie, and that interpreters aren't moved between channels for nothing.
 - That an event reported twice changes nothing. With no allowance and no choices, that an undeclared microphone leaves no trace once it's off, apart from the time that it took, and that headsets only change when the floor or a channel does.
 - That someone who keeps their channel's job goes on being heard there, unless they're a relay who has to wait for a new source.
 - That two whole meetings, with and without an allowance, have the same plans whenever nobody is finishing. The proofs are about one call at a time.

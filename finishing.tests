@@ -190,10 +190,13 @@ const into_english = Interpreter {
   speaks: set_of([:english]),
 }
 
+// Anne would get English herself when French is spoken. This relay can't.
+const relay = one_way(41, :english, :french)
+
 // Returns a meeting in which the Elder is back after a moment of French. Ida is still finishing on
 // English, whose job has stayed with the partner who was given it for the French.
 fn meeting_in_which_ida_is_replaced() -> Switchboard {
-  var board = meeting([ida, into_english, anne], elder)
+  var board = meeting([ida, into_english, relay], elder)
   board.report(:speaker_on(french))
   board.pass_time(1s)
   board.report(:speaker_off(french))
@@ -204,13 +207,13 @@ test "a finishing goes on when its language is back, until the job is on the sam
   var board = meeting_in_which_ida_is_replaced()
   expect board.seat(ida).job is none and board.time_left(ida) == 3s
 
-  // Anne's job is on her channel again, so she stops finishing, though it has to wait for its
-  // source.
+  // The relay's job is on their channel again, so they stop finishing, though it has to wait for
+  // its source.
   board.expect_channels([:finishing(ida.mic), waiting, :floor(elder)])
-  expect board.seat(anne).hears == elder
+  expect board.seat(relay).hears == elder
 
   board.report(:interpreter_off(into_english.mic))
-  board.expect_channels([:direct(ida.mic), :relay(anne.mic), :floor(elder)])
+  board.expect_channels([:direct(ida.mic), :relay(relay.mic), :floor(elder)])
 }
 
 test "a finishing relay hears their source through an undeclared microphone, and nobody else does" {

@@ -5,6 +5,7 @@
 
 import ./fatigue { Fatigue }
 import ./language { Interpreter, Language, Languages, Mic }
+import ./rules
 
 pub data Job { from: Language, into: Language }
 
@@ -85,16 +86,55 @@ pub fn reroute(
 ) -> List<Route> {
   claim is_workable(result, channels, spoken, on_air)
   claim is_best(result, channels, spoken, on_air)
+  claim if is_new_language(spoken, previous) { rules.keeps_the_work(previous, result, on_air) }
 
   fit = on_air.filter(each => not is_resting(each.mic, previous, fatigue))
   resting = on_air.filter(each => is_resting(each.mic, previous, fatigue))
-  routes = choose(channels, spoken, fit, previous)
+  routes = keep_at_work(choose(channels, spoken, fit, previous), spoken, fit, previous)
   if resting.is_empty() { return routes }
 
-  with_help = choose(channels, spoken, fit + resting, previous)
+  team = fit + resting
+  with_help = keep_at_work(choose(channels, spoken, team, previous), spoken, team, previous)
   would_serve = with_help.size > routes.size
   would_end_relay = count_direct(with_help, spoken) > count_direct(routes, spoken)
   if would_serve or would_end_relay { with_help } else { routes }
+}
+
+// The first route is always direct, so it says which language the routes were for.
+fn is_new_language(spoken: Language, previous: [Route]) -> Bool {
+  previous.first() is some(route) and route.job.from != spoken
+}
+
+// At a change of language, offers each job that went to someone new to those who were working, and
+// would be left with none. It only changes who does the jobs.
+fn keep_at_work(
+  routes: [Route],
+  spoken: Language,
+  team: [Interpreter],
+  previous: [Route],
+) -> List<Route> {
+  proved require routes.size <= 2 and are_distinct(routes)
+  proved require every route in routes { is_staffed(route, team) }
+
+  claim result.size == routes.size and are_distinct(result)
+  claim every at, route in result { route.job == routes[at].job and is_staffed(route, team) }
+  claim if is_new_language(spoken, previous) { rules.keeps_the_work(previous, result, team) }
+
+  var kept = copy routes
+  if not is_new_language(spoken, previous) { return kept }
+
+  workers = team.filter(each => route_of(previous, each.mic) is not none)
+  for at, route in routes {
+    if route_of(previous, route.mic) is not none { continue }
+
+    // Whoever gave up the first job may be next in line for the second.
+    busy = kept.get(1 - at)?.mic
+    chosen = staff(route.job, workers, previous, busy, routes.get(at + 1)?.job)
+      else staff(route.job, team, previous, busy)
+    if chosen is some(first_in_line) { kept[at] = first_in_line }
+  }
+
+  kept
 }
 
 // Whether someone has stopped work, and is still tired.

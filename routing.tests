@@ -1,4 +1,4 @@
-import ./cast { anne, benoit, between, ida, one_way, set_of, tina, ulaayu }
+import ./cast { anne, benoit, between, ida, mary, one_way, set_of, tina, ulaayu }
 
 const bilingual = set_of([:english, :french])
 const trilingual = set_of(Language.all)
@@ -85,4 +85,18 @@ test "when one of two direct interpreters goes, the other keeps their channel" {
   expect choose(trilingual, :indigenous, [tina], both) == [works(tina, :indigenous, :french)]
   expect choose(trilingual, :indigenous, [tina, anne], both)
     == [works(tina, :indigenous, :french), works(anne, :french, :english)]
+}
+
+fn once_french_is_spoken(on_air: [Interpreter], previous: [Route]) -> List<Route> {
+  reroute(trilingual, :french, on_air, previous, Fatigue(30m, 10m))
+}
+
+test "at a change of language, the job that's left goes to whoever has been on air longest" {
+  expect once_french_is_spoken([tina, mary, anne], [works(anne, :english, :french)])
+    == [works(anne, :french, :english), works(tina, :french, :indigenous)]
+}
+
+test "at a change of language, someone who was working needn't get the first job" {
+  expect once_french_is_spoken([anne, tina, mary], [works(tina, :english, :french)])
+    == [works(anne, :french, :english), works(tina, :french, :indigenous)]
 }

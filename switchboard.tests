@@ -258,7 +258,7 @@ test "a tired interpreter isn't cut off when the language changes" {
   expect board.prompts() == [:hand_over_to(benoit.mic), :take_over_from(anne.mic)]
 }
 
-test "when the language changes, the new channel goes to whoever has been on air longest" {
+test "when the language changes, whoever was working gets the new channel, and not a partner" {
   var board = meeting([anne, benoit], [claire], Settings { ..usual, has_indigenous_channel: false })
   board.speak(:english)
   board.pass_time(30m)
@@ -269,9 +269,9 @@ test "when the language changes, the new channel goes to whoever has been on air
   board.pass_time(10m)
   expect board.feed(:french) == :direct(claire.mic)
 
-  // Anne has rested with her microphone on, which means that she's ready.
+  // Anne has rested with her microphone on, and has been on air longer.
   board.speak(:french)
-  expect board.feed(:english) == :direct(anne.mic)
+  expect board.feed(:english) == :direct(claire.mic)
 }
 
 test "the one partner who suits both goes to the booth that has no other" {
