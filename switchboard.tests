@@ -497,3 +497,44 @@ test "serving a language comes before relieving a tired interpreter" {
   board.pass_time(30m)
   expect board.prompts() == [:no_relief, :go_on_air]
 }
+
+// Returns a meeting in which Ida has worked a turn alone, and French is unserved.
+fn meeting_in_which_ida_is_tired(resting: [Interpreter]) -> Switchboard {
+  var board = meeting([ida], resting)
+  board.speak(:english)
+  board.pass_time(30m)
+  board
+}
+
+test "a partner who would be given another channel isn't named until that one is served" {
+  var board = meeting_in_which_ida_is_tired([anne, tina])
+  expect board.prompts() == [:no_relief, :go_on_air, :nothing]
+
+  board.report(:interpreter_on(anne.mic))
+  expect board.feed(:french) == :direct(anne.mic)
+  expect board.prompts() == [:hand_over_to(tina.mic), :nothing, :take_over_from(ida.mic)]
+
+  board.report(:interpreter_on(tina.mic))
+  board.report(:interpreter_off(ida.mic))
+  expect board.plan().channels == [:floor(speaker), :direct(anne.mic), :direct(tina.mic)]
+}
+
+test "when one partner is passed over, the next is named" {
+  board = meeting_in_which_ida_is_tired([anne, tina, joanasie])
+  expect board.prompts()
+    == [:hand_over_to(joanasie.mic), :go_on_air, :nothing, :take_over_from(ida.mic)]
+}
+
+test "a partner who's passed over can still be called on air" {
+  var board = meeting_in_which_ida_is_tired([tina])
+  expect board.prompts() == [:no_relief, :go_on_air]
+  board.report(:interpreter_on(tina.mic))
+  expect board.prompts() == [:no_relief, :nothing]
+}
+
+test "a partner isn't named if their switching on would move the tired interpreter across" {
+  var board = meeting([tina], resting: [anne, benoit])
+  board.speak(:english)
+  board.pass_time(30m)
+  expect board.prompts() == [:no_relief, :go_on_air, :nothing]
+}
