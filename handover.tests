@@ -47,12 +47,27 @@ fn Meeting.requests(self, plan: Plan) -> List<Event> {
   requests
 }
 
-// Whether no listener has lost their channel, and nobody tired has been put to work.
-fn Meeting.is_harmless(self, before: Plan, after: Plan) -> Bool {
+fn keeps_every_channel(before: Plan, after: Plan) -> Bool {
   Language.all.all(language => {
     before.channels[Int(language)] is :unserved(_)
       or after.channels[Int(language)] is not :unserved(_)
-  }) and working(after).all(mic => working(before).has(mic) or not @model.is_tired(mic))
+  })
+}
+
+// Whether no listener has lost their channel, and nobody tired has been put to work.
+fn Meeting.is_harmless(self, before: Plan, after: Plan) -> Bool {
+  keeps_every_channel(before, after)
+    and working(after).all(mic => working(before).has(mic) or not @model.is_tired(mic))
+}
+
+// A tired interpreter may switch off as soon as their partner is on, without looking again.
+fn Meeting.check_swapping_as_told(self, plan: Plan) {
+  for seat in plan.seats {
+    :hand_over_to(partner) = seat.prompt else continue
+    both_on = @after(:interpreter_on(partner))
+    swapped = both_on.after(:interpreter_off(seat.mic)).board.plan()
+    expect keeps_every_channel(plan, swapped) and keeps_every_channel(both_on.board.plan(), swapped)
+  }
 }
 
 fn Meeting.obey_in_every_order(self) {
@@ -60,6 +75,7 @@ fn Meeting.obey_in_every_order(self) {
   @model.check_sound(plan)
   @model.check_prompts(plan)
   @check_no_swap_is_missed(plan)
+  @check_swapping_as_told(plan)
   @check_swapping_at_once(plan)
 
   requests = @requests(plan)
