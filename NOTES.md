@@ -3,6 +3,7 @@
 ## Open questions
 - **What should someone hear if their chosen channel would bring their own voice back?** An interpreter can be finishing with no job, as everyone who finishes is under an undeclared microphone. They may have chosen the channel that they're finishing on, or that of a relay who still hears them, or two of them may have chosen each other's. The ticket would play those choices, but rule 1 outranks it. So we play what they'd hear with no choice, for as long as there would be a loop. The alternative is simpler, but departs further from the ticket: to play no choice while someone is finishing.
 - **Should a relay who keeps their job get time to finish, if their new source has to wait?** A relay's source switches off, and the partner who replaces them is still finishing an earlier language on another channel. The relay's channel then waits too, and misses the end of their sentence. Rule 11 could be read as forbidding that. But only someone who loses their channel's job begins finishing, and the rules on waiting still apply, so we let it wait. It can only happen within two allowances of a change of language.
+- **May a handover lose a channel that's only served once the partner is on?** Tina has all three languages, and is tired and alone on French. A partner for French would move her to the unserved Indigenous channel by switching on, and her switching off would leave it unserved again. We count that as losing its interpreter, so she's shown "no relief", as she would be once the partner was on.
 
 ## Rules that must always hold
 1. An interpreter never hears their own output, directly or through a relay, even while people finish, and whatever channel anyone has chosen.
@@ -16,6 +17,7 @@
 9. A choice of channel affects only headsets. Channels, jobs, prompts, finishing and the request to pause are as they would be if nobody had chosen.
 10. Anyone who has a job, or has no choice, hears what they would if nobody had chosen.
 11. With an allowance, an interpreter who stays on air is never taken off a channel, while someone has the floor, without time to finish. A relay who keeps their job may still have to wait for a new source.
+12. If nothing else has happened since the prompt, switching off as soon as the named partner is on leaves no channel without a job that had one.
 
 ## Other rules
 The floor:
@@ -67,8 +69,9 @@ Tiredness and prompts:
 - Tiredness goes with the microphone, and survives leaving and joining again. So someone new at a seat inherits it until the seat has had a full rest.
 - A spare interpreter is first asked to serve an unserved language, then to relieve a tired partner, and last to end a relay.
 - Nobody who's tired is asked to start work, even if the meeting has to pause. They may still switch on.
-- The partner who's asked is one who's on air already, or else one who can also work in the other direction, and then whoever has worked least.
+- A partner is only named if, with nothing else happening, the tired interpreter could switch off as soon as that partner is on, and no channel would lose its interpreter. A partner who's passed over can still be called on air.
+- Among such partners, the one who's asked is one who's on air already, or else one who can also work in the other direction, and then whoever has worked least.
 - If two tired interpreters need the same partner, the one with fewer partners gets them, then the one who has worked longer, and then the first in the order of the channels. While both booths swap, a partner who suits both may get the other's channel, and the second prompt is then corrected.
-- If no partner is spare, a tired interpreter is still prompted to hand over when the others can keep every served channel going, by a relay or by changing channel. The prompt names whoever has to switch on first, if anyone does. Otherwise it names whoever would get the channel, or the other channel if its tired interpreter would move across.
+- If no such partner is spare, a tired interpreter is still prompted to hand over when the others can keep every served channel going, by a relay or by changing channel. The prompt names whoever has to switch on first, if anyone does. Otherwise it names whoever would get the channel, or the other channel if its tired interpreter would move across.
 - Switching off when told to, with the partner on, never leaves a channel without a job or puts someone tired to work, though the job may have to wait. So a tired interpreter who's on air with no job can hold up a handover to a relay, until they switch off or have rested, but no other.
 - Rules 3 and 5 come first, so a partner who switches on may be given another channel, and the prompts then change.

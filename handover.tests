@@ -134,8 +134,10 @@ fn Meeting.check_no_swap_is_missed(self, plan: Plan) {
   free = plan.seats.filter(seat => seat.prompt is :nothing and not @model.is_tired(seat.mic))
   for tired in plan.seats.filter(seat => seat.prompt is :no_relief) {
     for partner in free {
-      swapped = @after(:interpreter_on(partner.mic)).after(:interpreter_off(tired.mic))
-      expect not @is_harmless(plan, swapped.board.plan())
+      both_on = @after(:interpreter_on(partner.mic))
+      swapped = both_on.after(:interpreter_off(tired.mic)).board.plan()
+      expect not (@is_harmless(plan, swapped)
+        and keeps_every_channel(both_on.board.plan(), swapped))
     }
   }
 }

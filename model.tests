@@ -167,10 +167,13 @@ pub fn Model.check_prompts(self, plan: Plan) {
       expect @best(on.filter(mic => mic != seat.mic) + [partner]).0 >= score(plan).0
     }
 
-    // Nobody goes without relief while a partner has nothing to do.
+    // Nobody goes without relief while a partner has nothing to do, unless the two of them would
+    // serve more channels than the partner could once they'd swapped.
     if seat.prompt is :no_relief and seat.job is some(job) {
       for other in plan.seats.filter(each => each.job is none and each.prompt is :nothing) {
-        expect @is_tired(other.mic) or not @can_do(other.mic, job)
+        expect @is_tired(other.mic)
+          or not @can_do(other.mic, job)
+          or @best(on.filter(mic => mic != seat.mic) + [other.mic]).0 < @best(on + [other.mic]).0
       }
     }
   }

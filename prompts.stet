@@ -6,6 +6,7 @@ import ./language { Language, Languages, Mic }
 import ./relief { Booths, Swap }
 import ./room { Room }
 import ./routing { Route, count_direct, route_of }
+import ./rules
 
 // What to show on an interpreter's console.
 pub type Prompt =
@@ -41,12 +42,11 @@ pub fn Prompts.of(self, mic: Mic) -> Prompt {
 }
 
 // Whether a channel needs an interpreter, and has none.
-spec fn has_gap(offered: Languages, room: Room, routes: [Route]) -> Bool {
-  room.spoken is some(spoken) and any language in Language.all {
-    offered.has(language)
-      and language != spoken
-      and every route in routes { route.job.into != language }
-  }
+spec fn is_gap(language: Language, offered: Languages, room: Room, routes: [Route]) -> Bool {
+  room.spoken is some(spoken)
+    and offered.has(language)
+    and language != spoken
+    and every route in routes { route.job.into != language }
 }
 
 // Serving a language has the first call on a spare interpreter, relieving a partner the second, and
@@ -78,7 +78,11 @@ pub fn prompts(offered: Languages, room: Room, routes: [Route], fatigue: Fatigue
         and route_of(routes, each.mic) is none
         and not fatigue.is_tired(each.mic) {
       result.of(each.mic) is :take_over_from(_)
-        or (result.of(each.mic) is :go_on_air and has_gap(offered, room, routes))
+        or (any gap in Language.all {
+          is_gap(gap, offered, room, routes)
+            and (result.of(each.mic) is :go_on_air
+              or rules.would_need_both(route.mic, route.job, each, gap, room.on_air))
+        })
         or any partner in room.interpreters {
           result.of(route.mic) == :hand_over_to(partner.mic)
             and partner.can_work(route.job.from, route.job.into)
@@ -100,7 +104,10 @@ pub fn prompts(offered: Languages, room: Room, routes: [Route], fatigue: Fatigue
 
   ideal = routing.choose(offered, spoken, room.on_air + fresh_off_air, routes)
   would_serve = ideal.size > routes.size
-  prove if would_serve { has_gap(offered, room, routes) }
+  prove if would_serve {
+    any gap in Language.all { is_gap(gap, offered, room, routes) }
+  }
+
   would_end_relay = count_direct(ideal, spoken) > count_direct(routes, spoken)
   called = fresh_off_air
     .filter(each => (would_serve or would_end_relay) and route_of(ideal, each.mic) is not none)

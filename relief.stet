@@ -2,7 +2,8 @@
 
 import ./fatigue { Fatigue }
 import ./language { Interpreter, Language, Languages, Mic }
-import ./routing { Route, is_resting, route_into, route_of }
+import ./routing { Job, Route, is_resting, route_into, route_of }
+import ./rules
 
 // The tired interpreter should switch off once the partner is on.
 pub data Swap { tired: Mic, partner: Interpreter }
@@ -28,14 +29,27 @@ pub spec fn are_separate(swaps: [Swap]) -> Bool {
   }
 }
 
+// Returns a channel that needs an interpreter, and has none.
+pub fn Booths.gap(self) -> Language? {
+  Language.all.first_where(channel => {
+    @offered.has(channel) and channel != @spoken and route_into(@routes, channel) is none
+  })
+}
+
+// Whether someone can do a route's job, and isn't passed over for it.
+pub spec fn Booths.could_relieve(self, route: Route, who: Interpreter) -> Bool {
+  who.can_work(route.job.from, route.job.into)
+    and not (@gap() is some(gap) and rules.would_need_both(route.mic, route.job, who, gap, @on_air))
+}
+
 // Whether a route's interpreter has a swap with a partner who can do their job, or else all of
-// their spare partners are in other swaps.
+// their spare partners are passed over or in other swaps.
 pub spec fn Booths.is_seen_to(self, route: Route, willing: [Interpreter], swaps: [Swap]) -> Bool {
   (any swap in swaps {
     swap.tired == route.mic and swap.partner.can_work(route.job.from, route.job.into)
   })
     or every each in willing {
-      if each.can_work(route.job.from, route.job.into) and route_of(@routes, each.mic) is none {
+      if @could_relieve(route, each) and route_of(@routes, each.mic) is none {
         any swap in swaps { swap.partner.mic == each.mic }
       }
     }
@@ -59,7 +73,7 @@ pub fn Booths.swaps(self, willing: [Interpreter]) -> List<Swap> {
   tired = @routes
     .filter(route => @fatigue.is_tired(route.mic))
     .sorted_by(
-      route => (partners(route, spare).size, -@fatigue.worked(route.mic), Int(route.job.into))
+      route => (@partners(route, spare).size, -@fatigue.worked(route.mic), Int(route.job.into))
     )
 
   var swaps = List<Swap>()
@@ -99,19 +113,35 @@ fn unasked(people: [Interpreter], swaps: [Swap]) -> List<Interpreter> {
   people.filter(each => swaps.all(swap => swap.partner.mic != each.mic))
 }
 
-fn partners(route: Route, spare: [Interpreter]) -> List<Interpreter> {
-  spare.filter(each => each.can_work(route.job.from, route.job.into))
+// Returns those who could take over a route at once. While a channel is unserved, a partner's
+// switching on may put one of the two there, and then it takes a third to keep both channels.
+fn Booths.partners(self, route: Route, spare: [Interpreter]) -> List<Interpreter> {
+  claim every each in result { spare.has(each) and @could_relieve(route, each) }
+  claim every each in spare {
+    if @could_relieve(route, each) { result.has(each) }
+  }
+
+  Job { from, into } = route.job
+  able = spare.filter(each => each.can_work(from, into))
+  gap = @gap() else return able
+  has_third = @on_air.any(each => {
+    each.mic != route.mic and (each.can_work(from, into) or each.can_work(gap, into))
+  })
+
+  if has_third { return able }
+  if @on_air.any(each => each.can_work(from, gap)) { return [] }
+  able.filter(each => not each.can_work(from, gap))
 }
 
 // A partner who's on air already comes first, since routing will give them the channel. Next is one
 // who can also work the other way when the language changes. Ties go to the front of `spare`.
 fn Booths.best_partner(self, route: Route, spare: [Interpreter]) -> Interpreter? {
   claim match result {
-    some(partner) => spare.has(partner) and partner.can_work(route.job.from, route.job.into)
-    none => every each in spare { not each.can_work(route.job.from, route.job.into) }
+    some(partner) => spare.has(partner) and @could_relieve(route, partner)
+    none => every each in spare { not @could_relieve(route, each) }
   }
 
-  partners(route, spare).min_by(each => {
+  @partners(route, spare).min_by(each => {
     if @on_air.has(each) {
       0
     } else if each.can_work(route.job.into, route.job.from) {
@@ -147,14 +177,16 @@ fn Booths.stand_in(self, route: Route, free: [Interpreter], agreed: [Swap]) -> I
   none
 }
 
-// Whether these swaps would keep every served channel going, and put nobody tired to work.
+// Whether these swaps would keep every served channel going, including one that a partner's
+// switching on would serve, and put nobody tired to work.
 fn Booths.is_harmless(self, swaps: [Swap]) -> Bool {
   var on_air = copy @on_air, routes = copy @routes
   for swap in swaps {
     on_air.push_unique(swap.partner)
-    routes = routing.reroute(@offered, @spoken, on_air, routes, @fatigue)
+    both_on = routing.reroute(@offered, @spoken, on_air, routes, @fatigue)
     on_air.retain(each => each.mic != swap.tired)
-    routes = routing.reroute(@offered, @spoken, on_air, routes, @fatigue)
+    routes = routing.reroute(@offered, @spoken, on_air, both_on, @fatigue)
+    if routes.size < both_on.size { return false }
   }
 
   @routes.all(route => route_into(routes, route.job.into) is not none)

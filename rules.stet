@@ -211,8 +211,23 @@ pub spec fn pairs_up_swaps(plan: Plan, room: Room) -> Bool {
   }
 }
 
+// Whether a partner's switching on would get the unserved `gap` a direct interpreter, and nobody
+// else on air could keep the tired interpreter's channel going, directly or from that one.
+pub spec fn would_need_both(
+  tired: Mic,
+  job: Job,
+  partner: Interpreter,
+  gap: Language,
+  on_air: [Interpreter],
+) -> Bool {
+  (is_able(partner, job.from, gap) or any who in on_air { is_able(who, job.from, gap) })
+    and every who in on_air {
+      who.mic == tired or not (is_able(who, job.from, job.into) or is_able(who, gap, job.into))
+    }
+}
+
 // Rule 6. A tired interpreter is told to hand over to someone who can do their job, unless each
-// fresh, spare partner is wanted for the other booth's swap, or to end a pause.
+// fresh, spare partner is wanted for the other booth's swap, or to end a pause, or is passed over.
 pub spec fn leaves_no_partner_idle(plan: Plan, room: Room, fatigue: Fatigue) -> Bool {
   every seat in plan.seats, other in plan.seats, who in room.interpreters {
     if seat.job is some(job)
@@ -223,6 +238,10 @@ pub spec fn leaves_no_partner_idle(plan: Plan, room: Room, fatigue: Fatigue) -> 
         and not has_worked_a_turn(fatigue, who.mic) {
       other.prompt is :take_over_from(_)
         or (other.prompt is :go_on_air and plan.should_pause)
+        or (any gap in Language.all {
+          feed_of(plan, gap) is :unserved(:no_interpreter)
+            and would_need_both(seat.mic, job, who, gap, room.on_air)
+        })
         or any partner in room.interpreters {
           seat.prompt == :hand_over_to(partner.mic) and is_able(partner, job.from, job.into)
         }

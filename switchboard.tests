@@ -370,11 +370,11 @@ test "relieving a tired interpreter comes before ending a relay, all through the
   expect board.plan().channels == [:relay(benoit.mic), :direct(ulaayu.mic), :floor(speaker)]
 }
 
-test "if the partner who switches on is needed elsewhere, someone is asked to free them" {
+test "if a partner who switches on unasked is needed elsewhere, someone is asked to free them" {
   var board = meeting([anne], resting: [ida, tina])
   board.speak(:english)
   board.pass_time(30m)
-  expect board.prompts() == [:hand_over_to(tina.mic), :go_on_air, :take_over_from(anne.mic)]
+  expect board.prompts() == [:no_relief, :go_on_air, :nothing]
 
   board.report(:interpreter_on(tina.mic))
   expect board.feed(:indigenous) == :direct(tina.mic)
