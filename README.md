@@ -62,6 +62,7 @@ Of every plan:
 - No channel or headset plays a microphone that's off.
 - Everyone who has a job and has worked a turn is told to hand over, or that there's no relief. Nobody else is.
 - If a tired interpreter at work has a fresh partner with no job, they're told to hand over to someone who can do their job. The only exception is when each such partner is asked to relieve the other booth, is called on air during a pause, or is passed over because it would take both of them to keep their channel and an unserved one.
+- If the named partner switches on and the tired interpreter then switches off, with nothing in between, no channel is left without a job that had one at either point. For a swap that needs a relay or a change of channel, that's checked at run time before it's offered.
 - A swap is put to both partners, and each is told the other's microphone.
 - Nobody who's tired is asked to start work.
 
@@ -91,7 +92,7 @@ Third, choices of channel are played:
 - Channels, jobs, prompts, finishing and the request to pause are as they would be if nobody had chosen, both now and after any later calls.
 
 ## What's only tested
-- What follows when a swap is obeyed. Switching off as soon as the named partner is on leaves no channel without a job. If the prompt still stands then, it puts nobody tired to work. Obeying every prompt relieves everyone who can be relieved, apart from the delay that NOTES.md describes. A swap that needs a relay or a change of channel is also tried out at run time, before it's offered.
+- What else follows when a swap is obeyed. Switching off while the prompt still stands, with the partner on, puts nobody tired to work, both booths can swap at once, and obeying every prompt relieves everyone who can be relieved, apart from the delay that NOTES.md describes.
 - Which partner is asked, that a relay or a change of channel is offered when no partner is spare, and that a resting interpreter is called on air when that would serve a language or end a relay.
 - Who else gets a channel when several could, which channel wins a tie, and that interpreters aren't moved between channels for nothing.
 - That an event reported twice changes nothing. With no allowance and no choices, that an undeclared microphone leaves no trace once it's off, apart from the time that it took, and that headsets only change when the floor or a channel does.

@@ -4,6 +4,7 @@ import ./event_rules { is_seated }
 import ./fatigue { Fatigue }
 import ./language { Language, Languages, Mic }
 import ./relief { Booths, Swap }
+import ./relief_proofs
 import ./room { Room }
 import ./routing { Route, count_direct, route_of }
 import ./rules
@@ -54,6 +55,10 @@ spec fn is_gap(language: Language, offered: Languages, room: Room, routes: [Rout
 pub fn prompts(offered: Languages, room: Room, routes: [Route], fatigue: Fatigue) -> Prompts {
   proved require routing.are_distinct(routes)
   proved require every route in routes { room.spoken is not none and is_seated(room, route.mic) }
+  proved require if room.spoken is some(spoken) {
+    routing.is_workable(routes, offered, spoken, room.on_air)
+      and routing.is_best(routes, offered, spoken, room.on_air)
+  }
 
   claim every mic: Mic {
     (result.of(mic) is :hand_over_to(_) | :no_relief)
@@ -87,6 +92,17 @@ pub fn prompts(offered: Languages, room: Room, routes: [Route], fatigue: Fatigue
           result.of(route.mic) == :hand_over_to(partner.mic)
             and partner.can_work(route.job.from, route.job.into)
         }
+    }
+  }
+
+  claim if room.spoken is some(spoken) {
+    every tired in room.interpreters, partner in room.interpreters {
+      if result.of(tired.mic) == :hand_over_to(partner.mic) {
+        Booths { offered, spoken, on_air: room.on_air, routes, fatigue }.is_safe(Swap {
+          tired: tired.mic,
+          partner,
+        })
+      }
     }
   }
 
@@ -125,6 +141,9 @@ pub fn prompts(offered: Languages, room: Room, routes: [Route], fatigue: Fatigue
 
   prove every swap in asked.swaps { room.interpreters.has(swap.partner) }
   prove every swap in asked.swaps { asked.of(swap.partner.mic) is :take_over_from(_) }
+  prove every each in willing { room.interpreters.has(each) }
+  prove relief_proofs.is_routed(booths, willing)
+  prove every swap in asked.swaps { booths.is_safe(swap) }
   prove every mic in asked.called { not fatigue.is_tired(mic) }
   prove every each in room.interpreters {
     fatigue.is_tired(each.mic) or (would_serve and asked.called.has(each.mic)) or willing.has(each)

@@ -2,6 +2,7 @@
 
 import ./fatigue { Fatigue }
 import ./language { Interpreter, Language, Languages, Mic }
+import ./relief_proofs { has_spare_partner, is_routed }
 import ./routing { Job, Route, is_resting, route_into, route_of }
 import ./rules
 
@@ -61,6 +62,10 @@ pub fn Booths.swaps(self, willing: [Interpreter]) -> List<Swap> {
 
   claim every swap in result { @is_due(swap.tired) and willing.has(swap.partner) }
   claim are_separate(result)
+  claim if is_routed(self, willing) {
+    every swap in result { @is_safe(swap) }
+  }
+
   claim every route in @routes {
     if @fatigue.is_tired(route.mic) { @is_seen_to(route, willing, result) }
   }
@@ -88,6 +93,7 @@ pub fn Booths.swaps(self, willing: [Interpreter]) -> List<Swap> {
     }
 
     invariant are_separate(swaps)
+    invariant every swap in swaps { has_spare_partner(self, swap) }
     invariant every done in tired[..at] { @is_seen_to(done, willing, swaps) }
 
     if @best_partner(route, unasked(spare, swaps)) is some(partner) {
@@ -98,6 +104,10 @@ pub fn Booths.swaps(self, willing: [Interpreter]) -> List<Swap> {
   for route in tired {
     invariant every swap in swaps { @is_due(swap.tired) and willing.has(swap.partner) }
     invariant are_separate(swaps)
+    invariant if is_routed(self, willing) {
+      every swap in swaps { @is_safe(swap) }
+    }
+
     invariant every each in tired { @is_seen_to(each, willing, swaps) }
 
     if swaps.any(swap => swap.tired == route.mic) { continue }
@@ -155,7 +165,9 @@ fn Booths.best_partner(self, route: Route, spare: [Interpreter]) -> Interpreter?
 // When no partner is spare, the channel might still be kept by a relay, or by moving the other
 // channel's interpreter. Returns who would get it, or else who has to switch on first.
 fn Booths.stand_in(self, route: Route, free: [Interpreter], agreed: [Swap]) -> Interpreter? {
-  claim if result is some(partner) { free.has(partner) }
+  claim if result is some(partner) {
+    free.has(partner) and @is_safe(Swap { tired: route.mic, partner })
+  }
 
   leaving = agreed.map(swap => swap.tired) + [route.mic]
   staying = (@on_air + agreed.map(swap => swap.partner)).filter(each => {
@@ -171,24 +183,47 @@ fn Booths.stand_in(self, route: Route, free: [Interpreter], agreed: [Swap]) -> I
 
     // The other booth may swap first, or may not swap at all.
     swap = Swap { tired: route.mic, partner }
-    if @is_harmless([swap]) and @is_harmless(agreed + [swap]) { return partner }
+    if @is_harmless([swap]) and @is_harmless(agreed + [swap]) and @keeps_every_channel(swap) {
+      return partner
+    }
   }
 
   none
 }
 
-// Whether these swaps would keep every served channel going, including one that a partner's
-// switching on would serve, and put nobody tired to work.
+// Rule 12. Whether no channel would lose its interpreter, if the partner switched on and the tired
+// interpreter at once switched off.
+fn Booths.keeps_every_channel(self, swap: Swap) -> Bool {
+  claim if is_routed(self, [swap.partner]) and has_spare_partner(self, swap) { result }
+
+  var on_air = copy @on_air
+  on_air.push_unique(swap.partner)
+  both_on = routing.reroute(@offered, @spoken, on_air, @routes, @fatigue)
+  staying = on_air.filter(each => each.mic != swap.tired)
+  after = routing.reroute(@offered, @spoken, staying, both_on, @fatigue)
+  proof relief_proofs.a_spare_partner_keeps_every_channel(
+    self, swap, on_air, both_on, staying, after,
+  )
+  serves_all(after, @routes) and serves_all(after, both_on)
+}
+
+pub spec fn Booths.is_safe(self, swap: Swap) -> Bool {
+  if @keeps_every_channel(swap) returns is_kept { is_kept }
+}
+
+fn serves_all(routes: [Route], earlier: [Route]) -> Bool {
+  earlier.all(route => route_into(routes, route.job.into) is not none)
+}
+
+// Whether these swaps would end with every served channel going, and nobody tired put to work.
 fn Booths.is_harmless(self, swaps: [Swap]) -> Bool {
   var on_air = copy @on_air, routes = copy @routes
   for swap in swaps {
     on_air.push_unique(swap.partner)
-    both_on = routing.reroute(@offered, @spoken, on_air, routes, @fatigue)
+    routes = routing.reroute(@offered, @spoken, on_air, routes, @fatigue)
     on_air.retain(each => each.mic != swap.tired)
-    routes = routing.reroute(@offered, @spoken, on_air, both_on, @fatigue)
-    if routes.size < both_on.size { return false }
+    routes = routing.reroute(@offered, @spoken, on_air, routes, @fatigue)
   }
 
-  @routes.all(route => route_into(routes, route.job.into) is not none)
-    and routes.all(route => not is_resting(route.mic, @routes, @fatigue))
+  serves_all(routes, @routes) and routes.all(route => not is_resting(route.mic, @routes, @fatigue))
 }

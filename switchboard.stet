@@ -15,6 +15,7 @@ import ./listening_proofs
 import ./listening_rules
 import ./plan { Plan }
 import ./prompts { prompts }
+import ./relief { Booths, Swap }
 import ./room { Event, Refusal, Room }
 import ./routing { Route }
 import ./rules
@@ -344,6 +345,20 @@ fn Switchboard.plan_without_allowance(self) -> Plan {
   claim rules.asks_only_the_fresh(result, @fatigue)
   claim rules.pairs_up_swaps(result, @room)
   claim rules.leaves_no_partner_idle(result, @room, @fatigue)
+
+  // Rule 12.
+  claim every seat in result.seats, partner in @room.interpreters {
+    if seat.prompt == :hand_over_to(partner.mic) {
+      @room.spoken is some(spoken)
+        and Booths {
+          offered: @offered,
+          spoken,
+          on_air: @room.on_air,
+          routes: @routes,
+          fatigue: @fatigue,
+        }.is_safe(Swap { tired: seat.mic, partner })
+    }
+  }
 
   routes = @live_routes()
   plan.draw_up(@offered, @room, routes, prompts(@offered, @room, routes, @fatigue))
