@@ -20,6 +20,8 @@ pub type Prompt =
   | no_relief
   // Switch on, to serve a language that's unserved or to replace a relay.
   | go_on_air
+  // You're tired, and relief is coming, once those who are called on air are on. Stay on air.
+  | relief_coming
 
 // Who is being asked for what.
 pub data Prompts {

@@ -1,4 +1,4 @@
-import ./cast { anne, benoit, claire, ida, joanasie, one_way, tina, ulaayu }
+import ./cast { anne, benoit, claire, ida, joanasie, mary, one_way, set_of, tina, ulaayu }
 import ./language { Interpreter, Language }
 import ./plan { Seat, Feed }
 import ./prompts { Prompt }
@@ -374,7 +374,7 @@ test "if a partner who switches on unasked is needed elsewhere, someone is asked
   var board = meeting([anne], resting: [ida, tina])
   board.speak(:english)
   board.pass_time(30m)
-  expect board.prompts() == [:no_relief, :go_on_air, :nothing]
+  expect board.prompts() == [:relief_coming, :go_on_air, :nothing]
 
   board.report(:interpreter_on(tina.mic))
   expect board.feed(:indigenous) == :direct(tina.mic)
@@ -508,7 +508,7 @@ fn meeting_in_which_ida_is_tired(resting: [Interpreter]) -> Switchboard {
 
 test "a partner who would be given another channel isn't named until that one is served" {
   var board = meeting_in_which_ida_is_tired([anne, tina])
-  expect board.prompts() == [:no_relief, :go_on_air, :nothing]
+  expect board.prompts() == [:relief_coming, :go_on_air, :nothing]
 
   board.report(:interpreter_on(anne.mic))
   expect board.feed(:french) == :direct(anne.mic)
@@ -537,4 +537,30 @@ test "a partner isn't named if their switching on would move the tired interpret
   board.speak(:english)
   board.pass_time(30m)
   expect board.prompts() == [:no_relief, :go_on_air, :nothing]
+}
+
+test "relief is coming when it takes two, and the first has been called on air" {
+  paul = Interpreter {
+    mic: 40,
+    understands: set_of([:french, :indigenous]),
+    speaks: set_of([:french]),
+  }
+
+  var board = meeting([ida], [paul, anne, mary], Settings { ..usual, allowance: 4_000_000 })
+  board.speak(:english)
+  board.pass_time(10m)
+  board.report(:interpreter_on(paul.mic))
+  expect board.feed(:french) == :relay(paul.mic)
+  board.pass_time(20m)
+  expect board.prompts() == [:relief_coming, :nothing, :go_on_air, :nothing]
+
+  board.report(:interpreter_on(anne.mic))
+  expect board.feed(:french) == :finishing(paul.mic) and board.seat(paul).finishing?.time_left == 4s
+  expect board.seat(ida).prompt == :hand_over_to(mary.mic)
+  board.pass_time(4s)
+  expect board.feed(:french) == :direct(anne.mic)
+
+  board.report(:interpreter_on(mary.mic))
+  board.report(:interpreter_off(ida.mic))
+  expect board.feed(:indigenous) == :relay(mary.mic)
 }
