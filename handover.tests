@@ -3,7 +3,7 @@
 import random
 import ./cast { between, set_of }
 import ./language { Interpreter, Language, Mic }
-import ./model { Model, rest, score, turn, working }
+import ./model { Model, check_relief_is_foretold, rest, score, turn, working }
 import ./plan { Plan }
 import ./room { Declaration, Event }
 import ./switchboard { Settings, Switchboard }
@@ -74,6 +74,7 @@ fn Meeting.obey_in_every_order(self) {
   plan = @board.plan()
   @model.check_sound(plan)
   @model.check_prompts(plan)
+  check_relief_is_foretold(@board)
   @check_no_swap_is_missed(plan)
   @check_swapping_as_told(plan)
   @check_swapping_at_once(plan)

@@ -186,6 +186,23 @@ pub fn Model.check_prompts(self, plan: Plan) {
   if possible == score(plan) { expect plan.seats.all(seat => seat.prompt is not :go_on_air) }
 }
 
+// Of the tired who can't hand over yet, relief is coming for just those who can once everyone who's
+// called on air has switched on. The seats are in the order that people joined.
+pub fn check_relief_is_foretold(board: Switchboard) {
+  plan = board.plan()
+  var obeyed = copy board
+  for seat in plan.seats.filter(each => each.prompt is :go_on_air) {
+    obeyed.report(:interpreter_on(seat.mic))
+  }
+
+  later = obeyed.plan()
+  for at, seat in plan.seats {
+    if seat.prompt is :no_relief | :relief_coming {
+      expect (seat.prompt is :relief_coming) == (later.seats[at].prompt is :hand_over_to(_))
+    }
+  }
+}
+
 // A direct interpreter who's still on air keeps their channel, unless moving them does some good.
 // Sparing someone who's tired counts.
 fn Model.check_nobody_is_moved(self, before: Plan, plan: Plan) {
@@ -292,6 +309,7 @@ test "the switchboard agrees with the model" (seed: u32, has_indigenous_channel:
     board.pass_time(minutes * 1m)
     model.minutes.grow_by(minutes, if plan.floor is none { [] } else { working(plan) })
     model.check_prompts(board.plan())
+    check_relief_is_foretold(board)
   }
 }
 
