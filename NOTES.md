@@ -73,5 +73,6 @@ Tiredness and prompts:
 - Among such partners, the one who's asked is one who's on air already, or else one who can also work in the other direction, and then whoever has worked least.
 - If two tired interpreters need the same partner, the one with fewer partners gets them, then the one who has worked longer, and then the first in the order of the channels. While both booths swap, a partner who suits both may get the other's channel, and the second prompt is then corrected.
 - If no such partner is spare, a tired interpreter is still prompted to hand over when the others can keep every served channel going, by a relay or by changing channel. The prompt names whoever has to switch on first, if anyone does. Otherwise it names whoever would get the channel, or the other channel if its tired interpreter would move across.
+- A tired interpreter at work who can't be told to hand over now is shown that relief is coming, if they would be told to once everyone who's now called on air had switched on, in the order that they joined. Someone who's asked to take over doesn't count as called. Otherwise they're shown "no relief".
 - Switching off when told to, with the partner on, never leaves a channel without a job or puts someone tired to work, though the job may have to wait. So a tired interpreter who's on air with no job can hold up a handover to a relay, until they switch off or have rested, but no other.
 - Rules 3 and 5 come first, so a partner who switches on may be given another channel, and the prompts then change.

@@ -33,7 +33,7 @@ out/switchboard.h describes every type. Each name there begins with `switchboard
 - Apply a plan all at once. Half of an old relay and half of a new one could make a loop.
 - Mix from `channels`, and play a `finishing` microphone like any other source. A seat's `job` may still be waiting, so it doesn't say who is heard. Show the chair a finishing channel, so that they can hold the next speaker.
 - Feed a headset from its seat's `hears`, and never from its `choice`, which is only for the console. A choice is shown even when playing it would disturb a job, or bring an interpreter's own voice back.
-- Show each new plan's prompts at once. When a partner switches on, the tired interpreter may have to wait for someone else.
+- Show each new plan's prompts at once. `relief_coming` tells a tired interpreter to stay on air, since they can hand over once those who are shown `go_on_air` have switched on.
 - The calls allocate, so make them on a control thread, one at a time, and not in the audio callback. A plan is a copy, which can go to another thread. An event and its plan take about 2 µs with 6 interpreters, and under 200 µs with 600.
 - An event that makes no sense, such as a button at an empty seat, is refused. A malformed one, such as a language number that doesn't exist or a time beyond ±2^60 µs, aborts the process unless the call is inside `switchboard_TRY`. That includes `INT64_MAX` as a turn that never ends. An allowance that's out of range is always just refused. If `switchboard_TRY` was given a heap, a stopped call loses that heap's switchboard and plans too.
 - Running out of memory aborts too, unless the call is inside `switchboard_TRY`. If it stops `report` or `pass_time`, the switchboard may be half changed, so begin a new one.
@@ -60,7 +60,7 @@ Of every plan:
 - Headsets never make a loop: nobody is played their own microphone, directly or through other interpreters. Someone who has just stopped can still choose the channel of a relay who's finishing their last sentence.
 - Each channel has exactly one source, or is reported as unserved.
 - No channel or headset plays a microphone that's off.
-- Everyone who has a job and has worked a turn is told to hand over, or that there's no relief. Nobody else is.
+- Everyone who has a job and has worked a turn is told to hand over, that relief is coming, or that there's none. Nobody else is.
 - If a tired interpreter at work has a fresh partner with no job, they're told to hand over to someone who can do their job. The only exception is when each such partner is asked to relieve the other booth, is called on air during a pause, or is passed over because it would take both of them to keep their channel and an unserved one.
 - If the named partner switches on and the tired interpreter then switches off, with nothing in between, no channel is left without a job that had one at either point. For a swap that needs a relay or a change of channel, that's checked at run time before it's offered.
 - A swap is put to both partners, and each is told the other's microphone.
@@ -94,6 +94,7 @@ Third, choices of channel are played:
 ## What's only tested
 - What else follows when a swap is obeyed. Switching off while the prompt still stands, with the partner on, puts nobody tired to work, both booths can swap at once, and obeying every prompt relieves everyone who can be relieved, apart from the delay that NOTES.md describes.
 - Which partner is asked, that a relay or a change of channel is offered when no partner is spare, and that a resting interpreter is called on air when that would serve a language or end a relay.
+- That relief is shown as coming exactly when obeying the calls to go on air would lead to a handover.
 - Who else gets a channel when several could, which channel wins a tie, and that interpreters aren't moved between channels for nothing.
 - That an event reported twice changes nothing. With no allowance and no choices, that an undeclared microphone leaves no trace once it's off, apart from the time that it took, and that headsets only change when the floor or a channel does.
 - That someone who keeps their channel's job goes on being heard there, unless they're a relay who has to wait for a new source.

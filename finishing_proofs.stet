@@ -3,14 +3,14 @@
 // been added.
 
 import ./event_rules { follows_on_air }
-import ./finishing { Finishing, are_routes_for, finisher_for }
+import ./finishing { Finisher, Finishing, are_routes_for, finisher_for }
 import ./finishing_rules {
   begins_rightly, ends_rightly, is_able, is_displaced, is_finishing, is_new,
 }
 import ./language { Language, Languages }
 import ./plan { Plan }
 import ./room { Event, Room }
-import ./routing { Route, route_into }
+import ./routing { Route, route_into, route_of }
 
 // The jobs that had started are the ones that the plan showed on the channels, and those who stay
 // finishing are the ones who were displaced.
@@ -69,6 +69,36 @@ pub proof fn the_displaced_begin(
     if before.has_started(route, old_routes) and now.mic == route.mic {
       now.job == route.job and is_new(now, shown, had_floor, room, routes, before.allowance)
     }
+  }
+}
+
+// Rule 11. Anyone who isn't displaced still has their job, and the rest begin finishing.
+pub proof fn nobody_is_cut_off(
+  shown: Plan,
+  next: Plan,
+  had_floor: Language?,
+  room: Room,
+  routes: [Route],
+  before: [Finisher],
+  after: Finishing,
+) {
+  spec allowance = after.allowance
+
+  require allowance > 0s and routing.are_distinct(routes)
+  require every channel in Language.all {
+    if shown.floor is not none and shown.channels[Int(channel)] is :direct(_) | :relay(_) {
+      had_floor is not none
+    }
+  }
+
+  require finishing_rules.plays_each_finisher(next, after.finishers)
+  require finishing_rules.shows_each_finisher(next, after.finishers, allowance)
+  require every seat in next.seats {
+    if room.spoken is not none { seat.job == route_of(routes, seat.mic)?.job }
+  }
+
+  claim if begins_rightly(shown, had_floor, room, routes, allowance, before, after.finishers) {
+    finishing_rules.cuts_nobody_off(shown, next, room, allowance)
   }
 }
 

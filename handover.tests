@@ -111,8 +111,9 @@ fn Meeting.check_who_takes_over(self, tired: Mic, before: Plan, after: Plan) {
   expect working(after).has(partner.mic)
 }
 
+// Returns the tired who can't hand over yet.
 fn unrelieved(plan: Plan) -> List<Mic> {
-  plan.seats.filter(seat => seat.prompt is :no_relief).map(seat => seat.mic)
+  plan.seats.filter(seat => seat.prompt is :no_relief | :relief_coming).map(seat => seat.mic)
 }
 
 // Returns everyone who could carry on, or be asked to start, if this interpreter stopped.
@@ -128,15 +129,15 @@ fn Meeting.is_held_up(self, plan: Plan, leaving: Mic) -> Bool {
   @model.best(others) < @model.best(others + staying)
 }
 
-// Unless a swap is under way, nobody is told that there's no relief when a swap would do no harm.
+// Unless a swap is under way, nobody is left waiting for relief when a swap would do no harm.
 fn Meeting.check_no_swap_is_missed(self, plan: Plan) {
   if plan.seats.any(seat => seat.prompt is :hand_over_to(_)) { return }
 
   free = plan.seats.filter(seat => seat.prompt is :nothing and not @model.is_tired(seat.mic))
-  for tired in plan.seats.filter(seat => seat.prompt is :no_relief) {
+  for tired in unrelieved(plan) {
     for partner in free {
       both_on = @after(:interpreter_on(partner.mic))
-      swapped = both_on.after(:interpreter_off(tired.mic)).board.plan()
+      swapped = both_on.after(:interpreter_off(tired)).board.plan()
       expect not (@is_harmless(plan, swapped)
         and keeps_every_channel(both_on.board.plan(), swapped))
     }

@@ -156,7 +156,7 @@ pub fn Model.check_prompts(self, plan: Plan) {
   on = @switched_on.keys()
   for seat in plan.seats {
     is_due = working(plan).has(seat.mic) and @is_tired(seat.mic)
-    expect (seat.prompt is :hand_over_to(_) | :no_relief) == is_due
+    expect (seat.prompt is :hand_over_to(_) | :no_relief | :relief_coming) == is_due
     if seat.prompt is :take_over_from(_) | :go_on_air { expect not @is_tired(seat.mic) }
 
     // A swap is put to both partners, and loses no channel.
@@ -169,7 +169,7 @@ pub fn Model.check_prompts(self, plan: Plan) {
 
     // Nobody goes without relief while a partner has nothing to do, unless the two of them would
     // serve more channels than the partner could once they'd swapped.
-    if seat.prompt is :no_relief and seat.job is some(job) {
+    if seat.prompt is :no_relief | :relief_coming and seat.job is some(job) {
       for other in plan.seats.filter(each => each.job is none and each.prompt is :nothing) {
         expect @is_tired(other.mic)
           or not @can_do(other.mic, job)

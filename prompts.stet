@@ -2,7 +2,7 @@
 
 import ./event_rules { is_seated }
 import ./fatigue { Fatigue }
-import ./language { Language, Languages, Mic }
+import ./language { Interpreter, Language, Languages, Mic }
 import ./relief { Booths, Swap }
 import ./relief_proofs
 import ./room { Room }
@@ -16,7 +16,7 @@ pub type Prompt =
   | hand_over_to(Mic)
   // This partner is tired. Switch on.
   | take_over_from(Mic)
-  // You're tired, and no partner is free to take over.
+  // You're tired, and no partner is free to take over, even once those who are called are on.
   | no_relief
   // Switch on, to serve a language that's unserved or to replace a relay.
   | go_on_air
@@ -30,6 +30,8 @@ pub data Prompts {
   swaps: List<Swap> = [],
   // Those who are off air, and would serve a language or end a relay.
   called: List<Mic> = [],
+  // Those who would have a swap, once everyone who's called on air had switched on.
+  relieved_soon: List<Mic> = [],
 }
 
 pub fn Prompts.of(self, mic: Mic) -> Prompt {
@@ -41,7 +43,11 @@ pub fn Prompts.of(self, mic: Mic) -> Prompt {
     return :take_over_from(swap.tired)
   }
 
-  if @tired.has(mic) { :no_relief } else if @called.has(mic) { :go_on_air } else { :nothing }
+  if @tired.has(mic) {
+    return if @relieved_soon.has(mic) { :relief_coming } else { :no_relief }
+  }
+
+  if @called.has(mic) { :go_on_air } else { :nothing }
 }
 
 // Whether a channel needs an interpreter, and has none.
@@ -52,8 +58,6 @@ spec fn is_gap(language: Language, offered: Languages, room: Room, routes: [Rout
     and every route in routes { route.job.into != language }
 }
 
-// Serving a language has the first call on a spare interpreter, relieving a partner the second, and
-// ending a relay the last.
 pub fn prompts(offered: Languages, room: Room, routes: [Route], fatigue: Fatigue) -> Prompts {
   proved require routing.are_distinct(routes)
   proved require every route in routes { room.spoken is not none and is_seated(room, route.mic) }
@@ -63,7 +67,7 @@ pub fn prompts(offered: Languages, room: Room, routes: [Route], fatigue: Fatigue
   }
 
   claim every mic: Mic {
-    (result.of(mic) is :hand_over_to(_) | :no_relief)
+    (result.of(mic) is :hand_over_to(_) | :no_relief | :relief_coming)
       == (fatigue.is_tired(mic) and any route in routes { route.mic == mic })
   }
 
@@ -110,32 +114,13 @@ pub fn prompts(offered: Languages, room: Room, routes: [Route], fatigue: Fatigue
 
   spoken = room.spoken else return Prompts {}
 
-  // Nobody who's tired is asked to start work.
-  fresh_on_air = room.on_air.filter(each => not fatigue.is_tired(each.mic))
-  fresh_off_air = room.interpreters
-    .filter(each => not room.on_air.has(each) and not fatigue.is_tired(each.mic))
-    .sorted_by(each => fatigue.worked(each.mic))
-
-  prove every each in room.interpreters {
-    if not fatigue.is_tired(each.mic) { fresh_on_air.has(each) or fresh_off_air.has(each) }
-  }
-
-  ideal = routing.choose(offered, spoken, room.on_air + fresh_off_air, routes)
-  would_serve = ideal.size > routes.size
-  prove if would_serve {
-    any gap in Language.all { is_gap(gap, offered, room, routes) }
-  }
-
-  would_end_relay = count_direct(ideal, spoken) > count_direct(routes, spoken)
-  called = fresh_off_air
-    .filter(each => (would_serve or would_end_relay) and route_of(ideal, each.mic) is not none)
-    .map(each => each.mic)
-
-  willing =
-    (fresh_on_air + fresh_off_air).filter(each => not (would_serve and called.has(each.mic)))
   booths = Booths { offered, spoken, on_air: room.on_air, routes, fatigue }
+  Spares { called, willing } = share_out(booths, room.interpreters)
   tired = routes.map(route => route.mic).filter(mic => fatigue.is_tired(mic))
-  asked = Prompts { tired, swaps: booths.swaps(willing), called }
+  var asked = Prompts { tired, swaps: booths.swaps(willing), called }
+  if asked.swaps.size < tired.size {
+    asked.relieved_soon = relieved_after_calls(booths, room.interpreters, asked)
+  }
 
   prove every swap in asked.swaps {
     is_seated(room, swap.partner.mic) and not fatigue.is_tired(swap.partner.mic)
@@ -143,13 +128,70 @@ pub fn prompts(offered: Languages, room: Room, routes: [Route], fatigue: Fatigue
 
   prove every swap in asked.swaps { room.interpreters.has(swap.partner) }
   prove every swap in asked.swaps { asked.of(swap.partner.mic) is :take_over_from(_) }
-  prove every each in willing { room.interpreters.has(each) }
   prove relief_proofs.is_routed(booths, willing)
   prove every swap in asked.swaps { booths.is_safe(swap) }
-  prove every mic in asked.called { not fatigue.is_tired(mic) }
-  prove every each in room.interpreters {
-    fatigue.is_tired(each.mic) or (would_serve and asked.called.has(each.mic)) or willing.has(each)
-  }
 
   asked
+}
+
+// `willing` are those who may be asked to relieve someone, in the order to ask them.
+data Spares { called: List<Mic>, willing: List<Interpreter> }
+
+// Serving a language has the first call on a spare interpreter, relieving a partner the second, and
+// ending a relay the last.
+fn share_out(booths: Booths, seated: [Interpreter]) -> Spares {
+  claim every mic in result.called { not booths.fatigue.is_tired(mic) }
+  claim every each in result.willing {
+    (booths.on_air.has(each) or seated.has(each)) and not booths.fatigue.is_tired(each.mic)
+  }
+
+  claim every each in seated {
+    booths.fatigue.is_tired(each.mic)
+      or result.willing.has(each)
+      or (result.called.has(each.mic) and booths.gap() is not none)
+  }
+
+  Booths { offered, spoken, on_air, routes, fatigue } = booths
+
+  // Nobody who's tired is asked to start work.
+  fresh_on_air = on_air.filter(each => not fatigue.is_tired(each.mic))
+  fresh_off_air = seated
+    .filter(each => not on_air.has(each) and not fatigue.is_tired(each.mic))
+    .sorted_by(each => fatigue.worked(each.mic))
+
+  prove every each in seated {
+    if not fatigue.is_tired(each.mic) { fresh_on_air.has(each) or fresh_off_air.has(each) }
+  }
+
+  ideal = routing.choose(offered, spoken, on_air + fresh_off_air, routes)
+  would_serve = ideal.size > routes.size
+  prove if would_serve { booths.gap() is not none }
+  would_end_relay = count_direct(ideal, spoken) > count_direct(routes, spoken)
+  called = fresh_off_air
+    .filter(each => (would_serve or would_end_relay) and route_of(ideal, each.mic) is not none)
+    .map(each => each.mic)
+
+  willing =
+    (fresh_on_air + fresh_off_air).filter(each => not (would_serve and called.has(each.mic)))
+  Spares { called, willing }
+}
+
+// Returns who would be told to hand over, if those who are `asked` to go on air switched on, in the
+// order that they joined.
+fn relieved_after_calls(booths: Booths, seated: [Interpreter], asked: Prompts) -> List<Mic> {
+  proved require routing.are_distinct(booths.routes)
+
+  coming = seated.filter(each => asked.of(each.mic) is :go_on_air)
+  if coming.is_empty() { return [] }
+
+  var on_air = copy booths.on_air, routes = copy booths.routes
+  for each in coming {
+    invariant routing.are_distinct(routes)
+
+    on_air.push(each)
+    routes = routing.reroute(booths.offered, booths.spoken, on_air, routes, booths.fatigue)
+  }
+
+  later = Booths { ..booths, on_air, routes }
+  later.swaps(share_out(later, seated).willing).map(swap => swap.tired)
 }

@@ -189,7 +189,7 @@ spec fn has_worked_a_turn(fatigue: Fatigue, mic: Mic) -> Bool {
 // Rule 6. Those who are prompted as tired are exactly those who have a job and have worked a turn.
 pub spec fn prompts_the_tired(plan: Plan, fatigue: Fatigue) -> Bool {
   every seat in plan.seats {
-    (seat.prompt is :hand_over_to(_) | :no_relief)
+    (seat.prompt is :hand_over_to(_) | :no_relief | :relief_coming)
       == (seat.job is not none and has_worked_a_turn(fatigue, seat.mic))
   }
 }

@@ -162,8 +162,21 @@ export fn Switchboard.report(edit self, event: Event) fails Refusal {
     )
   }
 
-  claim if allowance > 0s and (old self).plan() returns shown and @plan() returns next {
+  claim if succeeds
+      and allowance > 0s
+      and (old self).plan() returns shown
+      and @plan() returns next {
     finishing_rules.cuts_nobody_off(shown, next, @room, allowance)
+  } by {
+    finishing_proofs.nobody_is_cut_off(
+      (old self).plan(),
+      @plan(),
+      finishing_rules.language_on_floor(old @room),
+      @room,
+      @routes,
+      were_finishing,
+      @finishing,
+    )
   }
 
   // No event changes the meeting's channels, its allowance, or how tired anyone is.

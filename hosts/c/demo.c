@@ -97,6 +97,7 @@ static void print_seat(switchboard_Seat seat) {
     case switchboard_Prompt_hand_over_to: printf("  [hand over to %s]", people[prompt.hand_over_to]); break;
     case switchboard_Prompt_take_over_from: printf("  [take over from %s]", people[prompt.take_over_from]); break;
     case switchboard_Prompt_no_relief: printf("  [tired, with no relief]"); break;
+    case switchboard_Prompt_relief_coming: printf("  [relief is coming: stay on air]"); break;
     case switchboard_Prompt_go_on_air: printf("  [go on air]"); break;
   }
   putchar('\n');

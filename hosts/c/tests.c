@@ -20,7 +20,7 @@
   EXPECT((plan).channels.data[switchboard_Language_##language].kind == switchboard_Feed_##how && \
          (plan).channels.data[switchboard_Language_##language].how == (value))
 
-enum { SPEAKER = 1, ANNE = 11, BENOIT = 12, IDA = 21 };
+enum { SPEAKER = 1, ANNE = 11, BENOIT = 12, IDA = 21, TINA = 31 };
 
 static const switchboard_Languages official = {.english = true, .french = true};
 static const switchboard_Languages northern = {.english = true, .indigenous = true};
@@ -105,6 +105,24 @@ static void test_swap_prompts(void) {
   EXPECT(seats[0].prompt.kind == switchboard_Prompt_hand_over_to && seats[0].prompt.hand_over_to == BENOIT);
   EXPECT(seats[1].prompt.kind == switchboard_Prompt_no_relief);
   EXPECT(seats[2].prompt.kind == switchboard_Prompt_take_over_from && seats[2].prompt.take_over_from == ANNE);
+  switchboard_drop_Plan(&plan);
+  switchboard_drop_Switchboard(&board);
+}
+
+static void test_relief_is_coming(void) {
+  switchboard_Switchboard board = begin();
+  join(&board, IDA, northern);
+  join(&board, ANNE, official);
+  join(&board, TINA, (switchboard_Languages){.english = true, .french = true, .indigenous = true});
+  REPORT(&board, interpreter_on, IDA);
+  REPORT(&board, declared, {.mic = SPEAKER, .language = switchboard_Language_english});
+  REPORT(&board, speaker_on, SPEAKER);
+  EXPECT(switchboard_Switchboard_pass_time(&board, 30 * minute).kind == switchboard_NothingOrBadTime_ok);
+
+  switchboard_Plan plan = switchboard_Switchboard_plan(&board);
+  EXPECT(plan.seats.data[0].prompt.kind == switchboard_Prompt_relief_coming);
+  EXPECT(plan.seats.data[1].prompt.kind == switchboard_Prompt_go_on_air);
+  EXPECT(plan.seats.data[2].prompt.kind == switchboard_Prompt_nothing);
   switchboard_drop_Plan(&plan);
   switchboard_drop_Switchboard(&board);
 }
@@ -220,6 +238,7 @@ int main(void) {
   test_a_plan_outlives_its_switchboard();
   test_lost_coverage();
   test_swap_prompts();
+  test_relief_is_coming();
   test_finishing();
   test_listening();
   test_a_refused_choice();
