@@ -564,3 +564,18 @@ test "relief is coming when it takes two, and the first has been called on air" 
   board.report(:interpreter_off(ida.mic))
   expect board.feed(:indigenous) == :relay(mary.mic)
 }
+
+test "a relay is turned round, if that puts fewer tired people back to work" {
+  luc = one_way(40, :english, :indigenous)
+  rose = one_way(41, :indigenous, :english)
+  var board = meeting([tina, luc, rose], settings: Settings { ..usual, allowance: 4_000_000 })
+  board.speak(:french)
+  board.pass_time(30m)
+  expect board.plan().channels == [:direct(tina.mic), :floor(speaker), :relay(luc.mic)]
+
+  board.report(:interpreter_off(tina.mic))
+  board.pass_time(10s)
+  board.report(:interpreter_on(tina.mic))
+  expect board.plan().channels == [:relay(rose.mic), :floor(speaker), :direct(tina.mic)]
+  expect board.seat(luc).job is none and board.seat(luc).prompt == :nothing
+}
