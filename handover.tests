@@ -1,7 +1,7 @@
 // Obeys the prompts of generated meetings, in every order, and looks at what follows.
 
 import random
-import ./cast { between, set_of }
+import ./cast { between, one_way, set_of }
 import ./language { Interpreter, Language, Mic }
 import ./model { Model, check_relief_is_foretold, rest, score, turn, working }
 import ./plan { Plan }
@@ -199,5 +199,41 @@ test "obeying the prompts relieves the tired, and harms nobody" (seed: u32) {
     }
 
     meeting.obey_in_every_order()
+  }
+}
+
+// Nobody has time to rest here, so the tired often have to go back to work. There's a one-way
+// interpreter for most directions, which lets a relay go either way round.
+test "as few as possible of the tired are put back to work" (seed: u32) {
+  var rng = random.new(seed)
+  long_rest = 1000
+  var meeting = Meeting {
+    board: Switchboard(Settings {
+      has_indigenous_channel: true,
+      turn: turn * 1m,
+      rest: long_rest * 1m,
+    }),
+    model: Model { languages: copy Language.all, rest: long_rest },
+  }
+
+  var team: List<Interpreter> = [between(11, Language.all), draw_interpreter(edit rng, 12)]
+  for from in Language.all {
+    for into in Language.all.filter(each => each != from) {
+      if rng.below(3) > 0 { team.push(one_way(Mic(11 + team.size), from, into)) }
+    }
+  }
+
+  for who in team { meeting.report(:joined(who)) }
+  meeting.report(:speaker_on(1))
+
+  for step in 0..100 {
+    mic = team[rng.below(team.size)].mic
+    match if step == 0 { 0 } else { rng.below(12) } {
+      0 | 1 =>
+        meeting.report(:declared(Declaration { mic: 1, language: Language.all[rng.below(3)] }))
+      2 => meeting.wait(turn)
+      3..=6 => meeting.report(:interpreter_off(mic))
+      else => meeting.report(:interpreter_on(mic))
+    }
   }
 }

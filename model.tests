@@ -33,6 +33,7 @@ const floor_mics: [Mic; 4] = [1, 2, 3, anne.mic]
 
 pub data Model {
   languages: List<Language>,
+  rest: Int = rest,
   speakers: List<Mic> = [],
   declared: Map<Mic, Language> = Map(),
   spoken: Language? = none,
@@ -83,7 +84,7 @@ pub fn Model.is_tired(self, mic: Mic) -> Bool {
   var worked = 0, idle = 0
   for working in @minutes {
     if working.has(mic) { (worked, idle) = (worked + 1, 0) } else { idle += 1 }
-    if idle >= rest { worked = 0 }
+    if idle >= @rest { worked = 0 }
   }
 
   worked >= turn
@@ -224,10 +225,15 @@ fn Model.fit_to_work(self, before: Plan) -> List<Mic> {
   @switched_on.keys().filter(mic => working(before).has(mic) or not @is_tired(mic))
 }
 
-// Someone who's tired is only put to work if that serves a channel or ends a relay.
+// Each person who's tired is only put back to work if no fewer of them could serve as many channels
+// with as few relays.
 pub fn Model.check_the_tired_are_spared(self, before: Plan, plan: Plan) {
   fit = @fit_to_work(before)
-  expect working(plan).all(mic => fit.has(mic)) or @best(fit) < score(plan)
+  put_back = working(plan).count(mic => not fit.has(mic))
+  if put_back > 0 { expect @best(fit) < score(plan) }
+  if put_back > 1 {
+    expect @switched_on.all(mic => @best(fit + [mic]) < score(plan))
+  }
 }
 
 // At a change of language, an open microphone takes no job from someone who was working.
