@@ -36,9 +36,10 @@ Interpreters:
 - A direct interpretation is available if its interpreter is on air, and isn't the only one who can feed the other channel. If only they understand the speaker, one channel is direct and the other is relayed from it.
 - A relay never goes through a language that has no channel. If only such a relay could cover a language, the chair is asked to pause.
 - Switching on doesn't take a channel from a partner. The handover happens when the outgoing interpreter switches off. A lone interpreter who switches off loses coverage at once, so the daemon shouldn't report a cough button.
-- While the language stays the same, a direct interpreter is only moved off their channel if that serves another, ends a relay or spares someone who's tired. A vacant channel goes to the free interpreter who has been on air longest. One who stopped work and is still tired only gets a channel if the others would serve fewer or need a relay.
+- Among the ways to serve as many channels with as few relays, the one that's used puts back to work the fewest people who had stopped and are still tired. That comes before the other ties.
+- While the language stays the same, a direct interpreter is only moved off their channel if that serves another, ends a relay or spares someone who's tired. A vacant channel goes to the free interpreter who has been on air longest.
 - At a change of language, nobody who had no job is given one that could be done by a colleague on air who had a job and would be left with none. A silence or an undeclared microphone in between makes no difference. Otherwise a new channel is vacant like any other.
-- If only one of two channels can be served directly, it's the one that gives more coverage, then the one that needs nobody tired, then the one whose interpreter can carry on, and then the first of English, French and the Indigenous language.
+- If only one of two channels can be served directly, it's the one that gives more coverage, then the one that puts fewer tired people back to work, then the one whose interpreter can carry on, and then the first of English, French and the Indigenous language.
 - An interpreter who doesn't understand the speaker hears a direct interpretation that they do understand, or else the floor. If there are two, it's the first in the order of the channels. That holds while they rest too, unless their choice of channel is being played.
 - A microphone can't be the floor's and an interpreter's at once. To change an interpreter's languages, they leave and join again.
 

@@ -99,7 +99,7 @@ Third, choices of channel are played:
 - That an event reported twice changes nothing. With no allowance and no choices, that an undeclared microphone leaves no trace once it's off, apart from the time that it took, and that headsets only change when the floor or a channel does.
 - That someone who keeps their channel's job goes on being heard there, unless they're a relay who has to wait for a new source.
 - That two whole meetings, with and without an allowance, have the same plans whenever nobody is finishing. The proofs are about one call at a time.
-- That someone who has stopped and is still tired is only put back to work to serve a channel or end a relay.
+- That as few as possible of those who have stopped and are still tired are put back to work.
 - That it's whoever joined last who goes without, when several choices would make a loop together.
 - The C interface, by hosts/c/tests.c.
 

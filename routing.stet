@@ -74,9 +74,9 @@ pub spec fn is_best(
   }
 }
 
-// Returns the routes after something has changed in the room. Someone who's tired and has stopped
-// work only gets a channel if that serves a language or ends a relay. Someone who's still at work
-// keeps their place in line, since nobody is cut off for being tired.
+// Returns the routes after something has changed in the room. Of those who are tired and have
+// stopped work, it uses as few as will serve the most channels with the fewest relays. Someone
+// who's still at work keeps their place in line, since nobody is cut off for being tired.
 pub fn reroute(
   channels: Languages,
   spoken: Language,
@@ -97,7 +97,25 @@ pub fn reroute(
   with_help = keep_at_work(choose(channels, spoken, team, previous), spoken, team, previous)
   would_serve = with_help.size > routes.size
   would_end_relay = count_direct(with_help, spoken) > count_direct(routes, spoken)
-  if would_serve or would_end_relay { with_help } else { routes }
+  if not (would_serve or would_end_relay) { return routes }
+
+  // Each job has gone to someone fit where it could, but a relay can also go the other way round.
+  turned = turn_round(with_help, team, previous) else return with_help
+  other_way = keep_at_work(turned, spoken, team, previous)
+  prove is_workable(other_way, channels, spoken, team)
+  prove every each in team { on_air.has(each) }
+  if count_at_work(resting, other_way) < count_at_work(resting, with_help) { return other_way }
+  with_help
+}
+
+// If there's a relay, returns routes that serve its channel directly, and relay the other from it.
+fn turn_round(routes: [Route], team: [Interpreter], previous: [Route]) -> List<Route>? {
+  [direct, relay] = routes else return none
+  if relay.job.from != direct.job.into { return none }
+
+  to_second = Job { from: direct.job.from, into: relay.job.into }
+  back = Job { from: relay.job.into, into: direct.job.into }
+  staff_both(to_second, back, team, previous)
 }
 
 // The first route is always direct, so it says which language the routes were for.
@@ -140,6 +158,10 @@ fn keep_at_work(
 // Whether someone has stopped work, and is still tired.
 pub fn is_resting(mic: Mic, routes: [Route], fatigue: Fatigue) -> Bool {
   route_of(routes, mic) is none and fatigue.is_tired(mic)
+}
+
+fn count_at_work(people: [Interpreter], routes: [Route]) -> Int {
+  routes.count(route => people.any(each => each.mic == route.mic))
 }
 
 pub fn count_direct(routes: [Route], spoken: Language) -> Int {
