@@ -1,7 +1,6 @@
 # Notes
 
 ## Open questions
-- **What should someone hear if their chosen channel would bring their own voice back?** An interpreter can be finishing with no job, as everyone who finishes is under an undeclared microphone. They may have chosen the channel that they're finishing on, or that of a relay who still hears them, or two of them may have chosen each other's. The ticket would play those choices, but rule 1 outranks it. So we play what they'd hear with no choice, for as long as there would be a loop. The alternative is simpler, but departs further from the ticket: to play no choice while someone is finishing.
 - **Should a relay who keeps their job get time to finish, if their new source has to wait?** A relay's source switches off, and the partner who replaces them is still finishing an earlier language on another channel. The relay's channel then waits too, and misses the end of their sentence. Rule 11 could be read as forbidding that. But only someone who loses their channel's job begins finishing, and the rules on waiting still apply, so we let it wait. It can only happen within two allowances of a change of language.
 - **May a handover lose a channel that's only served once the partner is on?** Tina has all three languages, and is tired and alone on French. A partner for French would move her to the unserved Indigenous channel by switching on, and her switching off would leave it unserved again. We count that as losing its interpreter, so she's shown "no relief", as she would be once the partner was on.
 
@@ -60,7 +59,7 @@ Listening to a channel:
 - An interpreter may choose one of the meeting's channels, change that choice, or clear it. They needn't be on air, or understand the channel's language.
 - While they have no job, their headset plays what that channel's listeners hear: the speaker, or an interpreter who is direct, relaying or finishing. Nobody has a job under an undeclared microphone, so choices are played then too.
 - They hear what they would with no choice while the channel is unserved, while they have a job, even one that's waiting, and while they're a relay who's still hearing their finishing source.
-- So do they if the channel would bring their own output back, through any chain of headsets. If several choices would only make a loop together, whoever joined last goes without.
+- A choice isn't played for as long as it would make a loop, by bringing their own output back through any chain of headsets. They hear what they would with no choice. If several choices would only make a loop together, whoever joined last goes without.
 - Their seat shows the choice, even while it isn't being played. Nobody has one on joining, and it lasts until they change it, clear it or leave.
 - Choosing and clearing are refused at an empty seat. Otherwise, choosing a channel that the meeting doesn't have is refused, and the old choice stays. Repeating a choice, or clearing when there's none, changes nothing.
 
