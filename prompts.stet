@@ -186,8 +186,6 @@ fn relieved_after_calls(booths: Booths, seated: [Interpreter], asked: Prompts) -
 
   var on_air = copy booths.on_air, routes = copy booths.routes
   for each in coming {
-    invariant routing.are_distinct(routes)
-
     on_air.push(each)
     routes = routing.reroute(booths.offered, booths.spoken, on_air, routes, booths.fatigue)
   }

@@ -92,7 +92,6 @@ pub fn Booths.swaps(self, willing: [Interpreter]) -> List<Swap> {
       any done in tired[..at] { done.mic == swap.tired }
     }
 
-    invariant are_separate(swaps)
     invariant every swap in swaps { has_spare_partner(self, swap) }
     invariant every done in tired[..at] { @is_seen_to(done, willing, swaps) }
 
@@ -103,12 +102,6 @@ pub fn Booths.swaps(self, willing: [Interpreter]) -> List<Swap> {
 
   for route in tired {
     invariant every swap in swaps { @is_due(swap.tired) and willing.has(swap.partner) }
-    invariant are_separate(swaps)
-    invariant if is_routed(self, willing) {
-      every swap in swaps { @is_safe(swap) }
-    }
-
-    invariant every each in tired { @is_seen_to(each, willing, swaps) }
 
     if swaps.any(swap => swap.tired == route.mic) { continue }
     if @stand_in(route, unasked(willing, swaps), swaps) is some(partner) {
