@@ -33,7 +33,7 @@ out/switchboard.h describes every type. Each name there begins with `switchboard
 - Apply a plan all at once. Half of an old relay and half of a new one could make a loop.
 - Mix from `channels`, and play a `finishing` microphone like any other source. A seat's `job` may still be waiting, so it doesn't say who is heard. Show the chair a finishing channel, so that they can hold the next speaker.
 - Feed a headset from its seat's `hears`, and never from its `choice`, which is only for the console. A choice is shown even when playing it would disturb a job, or bring an interpreter's own voice back.
-- Show each new plan's prompts at once. `relief_coming` tells a tired interpreter to stay on air, since they can hand over once those who are shown `go_on_air` have switched on.
+- Show each new plan's prompts at once, since they can change in the middle of a swap. `relief_coming` tells a tired interpreter to stay on air, since they can hand over once those who are shown `go_on_air` have switched on.
 - The calls allocate, so make them on a control thread, one at a time, and not in the audio callback. A plan is a copy, which can go to another thread. An event and its plan take about 2 µs with 6 interpreters, and under 200 µs with 600.
 - An event that makes no sense, such as a button at an empty seat, is refused. A malformed one, such as a language number that doesn't exist or a time beyond ±2^60 µs, aborts the process unless the call is inside `switchboard_TRY`. That includes `INT64_MAX` as a turn that never ends. An allowance that's out of range is always just refused. If `switchboard_TRY` was given a heap, a stopped call loses that heap's switchboard and plans too.
 - Running out of memory aborts too, unless the call is inside `switchboard_TRY`. If it stops `report` or `pass_time`, the switchboard may be half changed, so begin a new one.
@@ -62,7 +62,7 @@ Of every plan:
 - No channel or headset plays a microphone that's off.
 - Everyone who has a job and has worked a turn is told to hand over, that relief is coming, or that there's none. Nobody else is.
 - If a tired interpreter at work has a fresh partner with no job, they're told to hand over to someone who can do their job. The only exception is when each such partner is asked to relieve the other booth, is called on air during a pause, or is passed over because it would take both of them to keep their channel and an unserved one.
-- If the named partner switches on and the tired interpreter then switches off, with nothing in between, no channel is left without a job that had one at either point. For a swap that needs a relay or a change of channel, that's checked at run time before it's offered.
+- Every swap that's offered passes a trial, by the routing that events use: the partner switches on, the tired interpreter switches off, and no channel is left without a job that had one at either point. For a swap that needs a relay or a change of channel, that's checked at run time. That the trial matches the real buttons is only tested.
 - A swap is put to both partners, and each is told the other's microphone.
 - Nobody who's tired is asked to start work.
 
@@ -78,12 +78,12 @@ First, the jobs are given out, as if nobody were finishing or had chosen a chann
 - While someone has the floor, the chair is asked to pause exactly when one of the meeting's channels is unserved at this step.
 
 Second, interpreters finish their sentences:
-- With an allowance, no event cuts off someone who was on a channel directly or by relay while someone had the floor, and who stays on air. They have at least an allowance to finish there, or they still have that channel's job.
-- They begin finishing exactly when their language leaves the floor or they lose that job, unless the allowance is zero. Nobody else ever begins. A relay whose source begins with them gets two allowances, and anyone else one.
-- It ends exactly when the time runs out, or they press "finished", switch off or leave, or their language has the floor and their job is on the same channel. Until then their time only counts down, except that a relay has one allowance from when its source stops. So it lasts two allowances at most.
+- Someone who's on a channel directly or by relay while someone has the floor, and who stays on air, begins finishing there exactly when their language leaves the floor or they lose that channel's job, unless the allowance is zero. Nobody else ever begins. A relay whose source begins with them gets two allowances, and anyone else one.
+- So with an allowance, after any event they either still have that job, or are heard on the channel with at least an allowance left.
+- A finishing ends exactly when the time runs out, or they press "finished", switch off or leave, or their language has the floor and their job is on the same channel. Until then their time only counts down, except that a relay has one allowance from when its source stops. So it lasts two allowances at most.
 - Whoever is finishing is on air, speaks their channel's language, and is heard on that channel and no other. Their seat shows the channel and the time left.
 - Every other channel is unchanged, unless NOTES.md says that its job has to wait. Then it's unserved as waiting.
-- Headsets change in just two ways. A finishing relay hears their source, until that source stops. Anyone else hears the floor in place of an interpreter who isn't yet on their job's channel, or is finishing an earlier language.
+- Headsets change in just two ways. A relay who began finishing with their source hears that source, until it stops. Anyone else hears the floor in place of an interpreter who isn't yet on their job's channel, or is finishing an earlier language.
 - Jobs, prompts and the request to pause don't change, so a wait never asks for a pause. While nobody is finishing, nothing changes.
 
 Third, choices of channel are played:

@@ -34,7 +34,7 @@ pub proof fn the_displaced_begin(
     none => begun.finishers == before.finishers
   }
 
-  spec is_shown = had_floor is none or (shown.shows_started(old_routes, before))
+  spec is_shown = had_floor is none or shown.shows_started(old_routes, before)
   claim if is_shown {
     begins_rightly(
       shown, had_floor, room, routes, before.allowance, before.finishers, after.finishers,

@@ -200,11 +200,17 @@ fn Booths.keeps_every_channel(self, swap: Swap) -> Bool {
   serves_all(after, @routes) and serves_all(after, both_on)
 }
 
+// The same, for claims, which can't tell that a call returns.
 pub spec fn Booths.is_safe(self, swap: Swap) -> Bool {
   if @keeps_every_channel(swap) returns is_kept { is_kept }
 }
 
 fn serves_all(routes: [Route], earlier: [Route]) -> Bool {
+  // The claims on swaps rest on this, so they wouldn't notice a slip here.
+  claim result == every was in earlier {
+    any route in routes { route.job.into == was.job.into }
+  }
+
   earlier.all(route => route_into(routes, route.job.into) is not none)
 }
 
