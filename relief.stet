@@ -101,6 +101,7 @@ pub fn Booths.swaps(self, willing: [Interpreter]) -> List<Swap> {
   }
 
   for route in tired {
+    // A stand-in is one of the willing too, and has been tried out.
     invariant every swap in swaps { @is_due(swap.tired) and willing.has(swap.partner) }
 
     if swaps.any(swap => swap.tired == route.mic) { continue }
