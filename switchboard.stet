@@ -347,6 +347,7 @@ fn Switchboard.plan_without_allowance(self) -> Plan {
   claim rules.suits_each_headset(result, @room)
   claim rules.gives_only_real_jobs(result)
   claim every seat in result.seats { seat.choice is none }
+  claim result.has_channels_for(@live_routes())
   claim every language in Language.all { rules.is_truthful(result, language, @offered, @room) }
   claim if @room.spoken is some(spoken) { rules.prefers_direct(result, spoken, @room.on_air) }
   claim if @room.spoken is some(spoken) {
