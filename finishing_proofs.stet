@@ -72,7 +72,7 @@ pub proof fn the_displaced_begin(
   }
 }
 
-// Rule 11. Anyone who isn't displaced still has their job, and the rest begin finishing.
+// Rule 10. Anyone who isn't displaced still has their job, and the rest begin finishing.
 pub proof fn nobody_is_cut_off(
   shown: Plan,
   next: Plan,

@@ -129,7 +129,7 @@ pub spec fn suits_each_headset(plan: Plan, plain: Plan, finishers: [Finisher]) -
   }
 }
 
-// Rule 11. Whoever was `shown` on a channel while someone had the floor, and is still on air, has
+// Rule 10. Whoever was `shown` on a channel while someone had the floor, and is still on air, has
 // that channel's job in the `next` plan, or else at least an allowance to finish there.
 pub spec fn cuts_nobody_off(shown: Plan, next: Plan, room: Room, allowance: Duration) -> Bool {
   every channel in Language.all, who in room.on_air, seat in next.seats {

@@ -54,7 +54,7 @@ pub spec fn has_no_loop(plan: Plan) -> Bool {
   }
 }
 
-// Rule 10, and the rest. A headset plays the choice that's due, unless that would bring its
+// Rule 9, and the rest. A headset plays the choice that's due, unless that would bring its
 // interpreter's own output back. Any other is as it would be if nobody had chosen.
 pub spec fn suits_each_headset(plan: Plan, unchosen: Plan, finishers: [Finisher]) -> Bool {
   plan.seats.size == unchosen.seats.size

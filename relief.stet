@@ -185,7 +185,7 @@ fn Booths.stand_in(self, route: Route, free: [Interpreter], agreed: [Swap]) -> I
   none
 }
 
-// Rule 12. Whether no channel would lose its interpreter, if the partner switched on and the tired
+// Rule 11. Whether no channel would lose its interpreter, if the partner switched on and the tired
 // interpreter at once switched off.
 fn Booths.keeps_every_channel(self, swap: Swap) -> Bool {
   claim if is_routed(self, [swap.partner]) and has_spare_partner(self, swap) { result }

@@ -162,7 +162,7 @@ export fn Switchboard.report(edit self, event: Event) fails Refusal {
     )
   }
 
-  // Rule 11.
+  // Rule 10.
   claim if succeeds
       and allowance > 0s
       and (old self).plan() returns shown
@@ -361,7 +361,7 @@ fn Switchboard.plan_without_allowance(self) -> Plan {
   claim rules.pairs_up_swaps(result, @room)
   claim rules.leaves_no_partner_idle(result, @room, @fatigue)
 
-  // Rule 12. The swap is tried out by `reroute`, as `report` would make it.
+  // Rule 11. The swap is tried out by `reroute`, as `report` would make it.
   claim every seat in result.seats, partner in @room.interpreters {
     if seat.prompt == :hand_over_to(partner.mic) {
       @room.spoken is some(spoken)
