@@ -1,40 +1,15 @@
 import ./cast { anne, benoit, ida, joanasie, mary, one_way, set_of, tina }
 import ./language { Interpreter }
-import ./plan { Feed, Seat }
-import ./room { Declaration, Event }
+import ./meetings {
+  declared, elder, english, french, meeting, no_allowance, seat_of, stray, three_channels,
+  two_channels,
+}
+import ./plan { Feed }
+import ./room { Event }
 import ./switchboard { Settings, Switchboard }
-
-// The floor's microphones. The last has declared no language.
-const english: Mic = 1
-const french: Mic = 2
-const elder: Mic = 3
-const stray: Mic = 4
 
 const waiting = Feed.unserved(:waiting)
 const not_offered = Feed.unserved(:not_offered)
-
-// Returns a meeting in which `speaker` has the floor. It has an Indigenous channel if Ida or Tina
-// is there.
-fn meeting(on_air: [Interpreter], speaker: Mic, allowance: Duration = 4s) -> Switchboard {
-  var board = Switchboard(Settings {
-    has_indigenous_channel: on_air.has(ida) or on_air.has(tina),
-    turn: 30m,
-    rest: 10m,
-    allowance: allowance.micros(),
-  })
-
-  for who in on_air {
-    board.report(:joined(who))
-    board.report(:interpreter_on(who.mic))
-  }
-
-  for at, mic in [english, french, elder] {
-    board.report(:declared(Declaration { mic, language: Language.all[at] }))
-  }
-
-  board.report(:speaker_on(speaker))
-  board
-}
 
 // Expects these channels, and no request to pause.
 fn Switchboard.expect_channels(self, channels: [Feed; 3]) {
@@ -42,44 +17,42 @@ fn Switchboard.expect_channels(self, channels: [Feed; 3]) {
   expect not @plan().should_pause
 }
 
-fn Switchboard.seat(self, who: Interpreter) -> Seat {
-  @plan().seats.first_where(seat => seat.mic == who.mic) else panic("they've joined")
+fn Switchboard.time_left(self, who: Interpreter) -> Duration? {
+  seat_of(self, who).finishing?.time_left
 }
 
-fn Switchboard.time_left(self, who: Interpreter) -> Duration? { @seat(who).finishing?.time_left }
-
 test "an interpreter keeps their channel against the new speaker, for one allowance" {
-  var board = meeting([anne], english)
+  var board = meeting(two_channels, [anne], floor: english)
   board.report(:speaker_on(french))
   board.expect_channels([waiting, :finishing(anne.mic), not_offered])
-  expect board.seat(anne).finishing?.channel == :french and board.time_left(anne) == 4s
-  expect board.seat(anne).job == Job { from: :french, into: :english }
-  expect board.seat(anne).hears == french
+  expect seat_of(board, anne).finishing?.channel == :french and board.time_left(anne) == 4s
+  expect seat_of(board, anne).job == Job { from: :french, into: :english }
+  expect seat_of(board, anne).hears == french
 
   board.pass_time(3s)
   expect board.time_left(anne) == 1s
   board.pass_time(1s)
   board.expect_channels([:direct(anne.mic), :floor(french), not_offered])
-  expect board.seat(anne).finishing is none
+  expect seat_of(board, anne).finishing is none
 }
 
 test "with an allowance of zero, the new speaker has their channel at once" {
-  var board = meeting([anne], english, allowance: 0s)
+  var board = meeting(Settings { ..two_channels, allowance: 0 }, [anne], floor: english)
   board.report(:speaker_on(french))
   board.expect_channels([:direct(anne.mic), :floor(french), not_offered])
 }
 
 test "a new declaration begins a finishing, and a new speaker of the same language doesn't" {
-  var board = meeting([anne], english)
-  board.report(:declared(Declaration { mic: french, language: :english }))
+  var board = meeting(two_channels, [anne], floor: english)
+  board.report(declared(french, :english))
   board.report(:speaker_on(french))
   board.expect_channels([:floor(french), :direct(anne.mic), not_offered])
-  board.report(:declared(Declaration { mic: french, language: :french }))
+  board.report(declared(french, :french))
   board.expect_channels([waiting, :finishing(anne.mic), not_offered])
 }
 
 test "time runs through a silence, and the next language doesn't restart it" {
-  var board = meeting([anne], english)
+  var board = meeting(two_channels, [anne], floor: english)
   board.report(:speaker_off(english))
   board.expect_channels([:unserved(:no_speaker), :finishing(anne.mic), not_offered])
   board.pass_time(3s)
@@ -89,7 +62,7 @@ test "time runs through a silence, and the next language doesn't restart it" {
 }
 
 test "after a long silence, there's nothing to finish" {
-  var board = meeting([anne], english)
+  var board = meeting(two_channels, [anne], floor: english)
   board.report(:speaker_off(english))
   board.pass_time(4s)
   board.expect_channels([:unserved(:no_speaker), :direct(anne.mic), not_offered])
@@ -98,38 +71,39 @@ test "after a long silence, there's nothing to finish" {
 }
 
 test "a relay finishes one allowance after its source" {
-  var board = meeting([anne, ida], elder)
+  var board = meeting(three_channels, [anne, ida], floor: elder)
   board.report(:speaker_on(french))
   board.expect_channels([:finishing(ida.mic), :finishing(anne.mic), waiting])
   expect board.time_left(ida) == 4s and board.time_left(anne) == 8s
-  expect board.seat(anne).hears == ida.mic and board.seat(ida).hears == french
+  expect seat_of(board, anne).hears == ida.mic and seat_of(board, ida).hears == french
   var in_one_step = copy board
 
   board.pass_time(4s)
   board.expect_channels([waiting, :finishing(anne.mic), waiting])
   expect board.time_left(anne) == 4s
-  expect board.seat(anne).hears == french and board.seat(ida).hears == french
+  expect seat_of(board, anne).hears == french and seat_of(board, ida).hears == french
 
   board.pass_time(4s)
   board.expect_channels([:direct(anne.mic), :floor(french), :relay(ida.mic)])
-  expect board.seat(ida).hears == anne.mic
+  expect seat_of(board, ida).hears == anne.mic
   in_one_step.pass_time(8s)
   expect in_one_step.plan() == board.plan()
 }
 
 test "a huge step ends every finishing" {
-  var board = meeting([anne, ida], elder, allowance: 60s)
+  var board =
+    meeting(Settings { ..three_channels, allowance: 60_000_000 }, [anne, ida], floor: elder)
   board.report(:speaker_on(french))
   board.pass_time(Duration.from_seconds(Int.max_value()))
   board.expect_channels([:direct(anne.mic), :floor(french), :relay(ida.mic)])
 }
 
 test "a relay has one allowance from when its source goes off air" {
-  var board = meeting([anne, ida], elder)
+  var board = meeting(three_channels, [anne, ida], floor: elder)
   board.report(:speaker_on(french))
   board.pass_time(1s)
   board.report(each(Event.interpreter_off(ida.mic), :left(ida.mic)))
-  expect board.time_left(anne) == 4s and board.seat(anne).hears == french
+  expect board.time_left(anne) == 4s and seat_of(board, anne).hears == french
 
   // The channel that can't be covered asks for a pause at once.
   expect board.plan().channels == [waiting, :finishing(anne.mic), :unserved(:no_interpreter)]
@@ -137,7 +111,7 @@ test "a relay has one allowance from when its source goes off air" {
 }
 
 test "switching off ends a finishing, and the partner starts at once" {
-  var board = meeting([anne, benoit], english)
+  var board = meeting(two_channels, [anne, benoit], floor: english)
   board.report(:speaker_on(french))
   board.expect_channels([waiting, :finishing(anne.mic), not_offered])
   board.report(:interpreter_off(anne.mic))
@@ -145,33 +119,33 @@ test "switching off ends a finishing, and the partner starts at once" {
 }
 
 test "a language that can't be covered asks for a pause, even while its channel is finishing" {
-  var board = meeting([anne], english)
+  var board = meeting(two_channels, [anne], floor: english)
   board.report(:speaker_on(elder))
   expect board.plan().channels == [:unserved(:no_interpreter), :finishing(anne.mic), not_offered]
   expect board.plan().should_pause
 }
 
 test "someone whose job hasn't started has nothing to finish" {
-  var board = meeting([joanasie, anne, ida], french)
+  var board = meeting(three_channels, [joanasie, anne, ida], floor: french)
   board.report(:speaker_on(elder))
   board.report(:interpreter_off(joanasie.mic))
   board.expect_channels([:finishing(anne.mic), waiting, :floor(elder)])
-  expect board.seat(ida).job == Job { from: :indigenous, into: :english }
+  expect seat_of(board, ida).job == Job { from: :indigenous, into: :english }
   board.report(:speaker_off(french))
   board.report(:speaker_off(elder))
-  expect board.seat(ida).finishing is none
+  expect seat_of(board, ida).finishing is none
 }
 
 test "waiting for a job counts as work" {
-  var board = meeting([anne], english)
+  var board = meeting(two_channels, [anne], floor: english)
   board.pass_time(30m - 1s)
   board.report(:speaker_on(french))
   board.pass_time(1s)
-  expect board.seat(anne).prompt == :no_relief and board.time_left(anne) == 3s
+  expect seat_of(board, anne).prompt == :no_relief and board.time_left(anne) == 3s
 }
 
 test "an undeclared microphone begins a finishing, which ends when the language comes back" {
-  var board = meeting([anne], english)
+  var board = meeting(two_channels, [anne], floor: english)
   board.report(:speaker_on(stray))
   expect board.plan().channels == [:unserved(:undeclared), :finishing(anne.mic), not_offered]
   expect board.plan().should_pause
@@ -179,7 +153,7 @@ test "an undeclared microphone begins a finishing, which ends when the language 
   board.pass_time(3s)
   board.report(:speaker_off(stray))
   board.expect_channels([:floor(english), :direct(anne.mic), not_offered])
-  expect board.seat(anne).finishing is none
+  expect seat_of(board, anne).finishing is none
   board.report(:speaker_on(french))
   expect board.time_left(anne) == 4s
 }
@@ -196,7 +170,7 @@ const relay = one_way(41, :english, :french)
 // Returns a meeting in which the Elder is back after a moment of French. Ida is still finishing on
 // English, whose job has stayed with the partner who was given it for the French.
 fn meeting_in_which_ida_is_replaced() -> Switchboard {
-  var board = meeting([ida, into_english, relay], elder)
+  var board = meeting(three_channels, [ida, into_english, relay], floor: elder)
   board.report(:speaker_on(french))
   board.pass_time(1s)
   board.report(:speaker_off(french))
@@ -205,27 +179,27 @@ fn meeting_in_which_ida_is_replaced() -> Switchboard {
 
 test "a finishing goes on when its language is back, until the job is on the same channel" {
   var board = meeting_in_which_ida_is_replaced()
-  expect board.seat(ida).job is none and board.time_left(ida) == 3s
+  expect seat_of(board, ida).job is none and board.time_left(ida) == 3s
 
   // The relay's job is on their channel again, so they stop finishing, though it has to wait for
   // its source.
   board.expect_channels([:finishing(ida.mic), waiting, :floor(elder)])
-  expect board.seat(relay).hears == elder
+  expect seat_of(board, relay).hears == elder
 
   board.report(:interpreter_off(into_english.mic))
   board.expect_channels([:direct(ida.mic), :relay(relay.mic), :floor(elder)])
 }
 
 test "a finishing relay hears their source through an undeclared microphone, and nobody else does" {
-  var board = meeting([anne, ida, benoit], elder)
+  var board = meeting(three_channels, [anne, ida, benoit], floor: elder)
   board.report(:speaker_on(stray))
   expect board.plan().seats.map(seat => seat.hears) == [some(ida.mic), some(stray), some(stray)]
 }
 
 test "in a silence, a partner hears the sentence being finished, and can take over its relay" {
-  var board = meeting([anne, ida, benoit], elder)
+  var board = meeting(three_channels, [anne, ida, benoit], floor: elder)
   board.report(:speaker_off(elder))
-  expect board.seat(benoit).hears == ida.mic
+  expect seat_of(board, benoit).hears == ida.mic
   board.report(:interpreter_off(anne.mic))
   board.expect_channels([:finishing(ida.mic), :relay(benoit.mic), :unserved(:no_speaker)])
 
@@ -235,30 +209,30 @@ test "in a silence, a partner hears the sentence being finished, and can take ov
 }
 
 test "nobody hears an interpreter who's on their job's channel, but finishing another language" {
-  var board = meeting([into_english, anne], french)
+  var board = meeting(two_channels, [into_english, anne], floor: french)
   board.report(:speaker_on(elder))
-  expect board.seat(into_english).job == Job { from: :indigenous, into: :english }
+  expect seat_of(board, into_english).job == Job { from: :indigenous, into: :english }
   board.expect_channels([:finishing(into_english.mic), waiting, not_offered])
-  expect board.seat(anne).hears == elder
+  expect seat_of(board, anne).hears == elder
 
   board.pass_time(4s)
   board.expect_channels([:direct(into_english.mic), :relay(anne.mic), not_offered])
-  expect board.seat(anne).hears == into_english.mic
+  expect seat_of(board, anne).hears == into_english.mic
 }
 
 test "someone whose source is waiting hears the floor, and not another direct channel" {
   into_french = one_way(41, :indigenous, :french)
-  var board = meeting([anne, ida, into_french, benoit], french)
+  var board = meeting(three_channels, [anne, ida, into_french, benoit], floor: french)
   board.report(:speaker_on(elder))
   board.expect_channels([:finishing(anne.mic), :direct(into_french.mic), :finishing(ida.mic)])
-  expect board.seat(benoit).hears == elder
+  expect seat_of(board, benoit).hears == elder
 
   board.pass_time(8s)  // Ida was relaying, so she has two allowances.
-  expect board.seat(benoit).hears == ida.mic
+  expect seat_of(board, benoit).hears == ida.mic
 }
 
 test "pressing finished starts the next job, and a second press changes nothing" {
-  var board = meeting([anne], english)
+  var board = meeting(two_channels, [anne], floor: english)
   board.report(:speaker_off(english))
   board.pass_time(3s)
   board.report(:speaker_on(french))
@@ -272,27 +246,27 @@ test "pressing finished starts the next job, and a second press changes nothing"
 }
 
 test "a relay has one allowance from when its source presses finished" {
-  var board = meeting([anne, ida], elder)
+  var board = meeting(three_channels, [anne, ida], floor: elder)
   board.report(:speaker_on(french))
   board.pass_time(1s)
   board.report(:finished(ida.mic))
   board.expect_channels([waiting, :finishing(anne.mic), waiting])
-  expect board.time_left(anne) == 4s and board.seat(anne).hears == french
+  expect board.time_left(anne) == 4s and seat_of(board, anne).hears == french
 
   board.pass_time(4s - 1us)
   expect board.time_left(anne) == 1us
   board.pass_time(1us)
   board.expect_channels([:direct(anne.mic), :floor(french), :relay(ida.mic)])
-  expect board.seat(ida).hears == anne.mic
+  expect seat_of(board, ida).hears == anne.mic
 }
 
 test "two interpreters can be finishing different languages" {
-  var board = meeting([anne, ida], english)
+  var board = meeting(three_channels, [anne, ida], floor: english)
   board.report(:speaker_on(french))
   board.pass_time(1s)
   board.report(:finished(anne.mic))
   board.expect_channels([:direct(anne.mic), :floor(french), :finishing(ida.mic)])
-  expect board.time_left(ida) == 3s and board.seat(ida).hears == anne.mic
+  expect board.time_left(ida) == 3s and seat_of(board, ida).hears == anne.mic
 
   board.pass_time(1s)
   board.report(:speaker_on(elder))
@@ -307,18 +281,18 @@ test "two interpreters can be finishing different languages" {
 }
 
 test "a relay doesn't go back to a source who begins finishing again" {
-  var board = meeting([anne, ida], elder)
+  var board = meeting(three_channels, [anne, ida], floor: elder)
   board.report(:speaker_on(english))
   board.report(:finished(ida.mic))
   board.pass_time(1s)
   board.report(:speaker_on(stray))
   expect board.time_left(ida) == 4s
-  expect board.time_left(anne) == 3s and board.seat(anne).hears == stray
+  expect board.time_left(anne) == 3s and seat_of(board, anne).hears == stray
 }
 
 // Returns a meeting in which Anne has just switched on, a minute into an English speech.
-fn meeting_that_anne_joins(on_air: [Interpreter], allowance: Duration = 4s) -> Switchboard {
-  var board = meeting(on_air, english, allowance)
+fn meeting_that_anne_joins(settings: Settings, on_air: [Interpreter]) -> Switchboard {
+  var board = meeting(settings, on_air, floor: english)
   board.report(:joined(anne))
   board.pass_time(1m)
   expect board.plan().channels[Int(Language.french)] == :direct(tina.mic)
@@ -327,25 +301,25 @@ fn meeting_that_anne_joins(on_air: [Interpreter], allowance: Duration = 4s) -> S
 }
 
 test "someone who's moved finishes on their old channel" {
-  var board = meeting_that_anne_joins([tina])
+  var board = meeting_that_anne_joins(three_channels, [tina])
   board.expect_channels([:floor(english), :finishing(tina.mic), waiting])
   expect board.time_left(tina) == 4s
-  expect board.seat(tina).job?.into == :indigenous and board.seat(anne).job?.into == :french
+  expect seat_of(board, tina).job?.into == :indigenous and seat_of(board, anne).job?.into == :french
 
   if each(true, false) { board.pass_time(4s) } else { board.report(:finished(tina.mic)) }
   board.expect_channels([:floor(english), :direct(anne.mic), :direct(tina.mic)])
 }
 
 test "with an allowance of zero, a move is made at once" {
-  board = meeting_that_anne_joins([tina], allowance: 0s)
+  board = meeting_that_anne_joins(no_allowance, [tina])
   board.expect_channels([:floor(english), :direct(anne.mic), :direct(tina.mic)])
 }
 
 test "a relay whose source is moved finishes one allowance after them" {
-  var board = meeting_that_anne_joins([tina, mary])
+  var board = meeting_that_anne_joins(three_channels, [tina, mary])
   board.expect_channels([:floor(english), :finishing(tina.mic), :finishing(mary.mic)])
   expect board.time_left(tina) == 4s and board.time_left(mary) == 8s
-  expect board.seat(mary).hears == tina.mic
+  expect seat_of(board, mary).hears == tina.mic
 
   board.pass_time(4s)
   board.expect_channels([:floor(english), :direct(anne.mic), :finishing(mary.mic)])
@@ -354,12 +328,12 @@ test "a relay whose source is moved finishes one allowance after them" {
 }
 
 test "a relay whose source switches off finishes, until the source is back" {
-  var board = meeting([anne, ida], french)
+  var board = meeting(three_channels, [anne, ida], floor: french)
   board.pass_time(1m)
   board.report(:interpreter_off(anne.mic))
   expect board.plan().channels == [:unserved(:no_interpreter), :floor(french), :finishing(ida.mic)]
   expect board.plan().should_pause
-  expect board.time_left(ida) == 4s and board.seat(ida).hears == french
+  expect board.time_left(ida) == 4s and seat_of(board, ida).hears == french
 
   board.pass_time(1s)
   board.report(:interpreter_on(anne.mic))
@@ -368,7 +342,7 @@ test "a relay whose source switches off finishes, until the source is back" {
 }
 
 test "a move during a silence leaves nothing to finish" {
-  var board = meeting([tina], english)
+  var board = meeting(three_channels, [tina], floor: english)
   board.report(:speaker_off(english))
   board.pass_time(4s)
   board.report(:joined(anne))
@@ -377,7 +351,7 @@ test "a move during a silence leaves nothing to finish" {
 }
 
 test "a relay who keeps their job doesn't finish, even if their new source has to wait" {
-  var board = meeting([into_english, ida, anne], french)
+  var board = meeting(three_channels, [into_english, ida, anne], floor: french)
   board.report(:speaker_on(elder))
   board.pass_time(4s)
   board.expect_channels([:direct(into_english.mic), :relay(anne.mic), :finishing(ida.mic)])
@@ -389,7 +363,7 @@ test "a relay who keeps their job doesn't finish, even if their new source has t
 }
 
 test "a new language goes to whoever was working, and not to a resting partner's open microphone" {
-  var board = meeting([anne], english)
+  var board = meeting(two_channels, [anne], floor: english)
   board.pass_time(30m)
   board.report(:joined(benoit))
   board.report(:interpreter_on(benoit.mic))
@@ -403,7 +377,7 @@ test "a new language goes to whoever was working, and not to a resting partner's
   if each(false, true) { board.report(:speaker_on(stray)) }
   board.report(:speaker_on(french))
   board.expect_channels([waiting, :finishing(benoit.mic), not_offered])
-  expect board.seat(anne).job is none
+  expect seat_of(board, anne).job is none
   board.pass_time(4s)
   board.expect_channels([:direct(benoit.mic), :floor(french), not_offered])
 }

@@ -1,4 +1,5 @@
 import ./cast { anne, benoit, one_way }
+import ./meetings { declared }
 
 fn room_after(events: [Event]) -> Room {
   var room = Room()
@@ -6,10 +7,9 @@ fn room_after(events: [Event]) -> Room {
   room
 }
 
-fn declare(mic: Mic, language: Language) -> Event { :declared(Declaration { mic, language }) }
-
 test "the latest microphone has the floor, and gives it back when it goes off" {
-  var room = room_after([declare(1, :english), declare(2, :french), :speaker_on(1), :speaker_on(2)])
+  var room =
+    room_after([declared(1, :english), declared(2, :french), :speaker_on(1), :speaker_on(2)])
   expect room.floor() == 2 and room.spoken == :french
   room.apply(:speaker_on(1))  // It's on already.
   expect room.floor() == 2
@@ -20,15 +20,15 @@ test "the latest microphone has the floor, and gives it back when it goes off" {
 test "only the declaration of the speaker who has the floor changes the language" {
   var room = room_after([:speaker_on(1)])
   expect room.spoken is none
-  room.apply(declare(1, :english))
-  room.apply(declare(2, :indigenous))
+  room.apply(declared(1, :english))
+  room.apply(declared(2, :indigenous))
   expect room.spoken == :english
-  room.apply(declare(1, :french))
+  room.apply(declared(1, :french))
   expect room.spoken == :french
 }
 
 test "the language outlasts its speaker, but isn't passed on to the next" {
-  var room = room_after([declare(1, :french), :speaker_on(1), :speaker_off(1)])
+  var room = room_after([declared(1, :french), :speaker_on(1), :speaker_off(1)])
   expect room.floor() is none and room.spoken == :french
   room.apply(:speaker_on(2))
   expect room.spoken is none
@@ -47,7 +47,7 @@ test "interpreters join off air, and leaving takes them off air" {
 test "a microphone is never both a speaker's and an interpreter's" {
   var room = room_after([:joined(anne), :speaker_on(benoit.mic)])
   event: Event =
-    each(:speaker_on(anne.mic), :speaker_off(anne.mic), declare(anne.mic, :french), :joined(anne))
+    each(:speaker_on(anne.mic), :speaker_off(anne.mic), declared(anne.mic, :french), :joined(anne))
   expect room.apply(event) fails :mic_is_interpreters
   expect room.apply(:joined(benoit)) fails :mic_is_on_floor
 }
