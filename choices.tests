@@ -52,9 +52,7 @@ test "listening agrees with the model, and only affects headsets" (seed: u32) {
   settings = Settings { has_indigenous_channel, turn: 12s, rest: 8s }
   var board = Switchboard(Settings { ..settings, allowance: seconds * 1_000_000 })
   var unchosen = copy board, no_allowance = Switchboard(settings)
-  var model = Model {
-    languages: Language.all.filter(each => each != :indigenous or has_indigenous_channel),
-  }
+  var model = Model(has_indigenous_channel)
 
   for _ in 0..300 {
     if rng.below(5) == 0 {

@@ -3,9 +3,10 @@
 import random
 import ./cast { between, one_way, set_of }
 import ./language { Interpreter, Language, Mic }
+import ./meetings { declared }
 import ./model { Model, check_relief_is_foretold, rest, score, turn, working }
 import ./plan { Plan }
-import ./room { Declaration, Event }
+import ./room { Event }
 import ./switchboard { Settings, Switchboard }
 
 // The switchboard and the model, kept in step.
@@ -180,9 +181,7 @@ test "obeying the prompts relieves the tired, and harms nobody" (seed: u32) {
   has_indigenous_channel = rng.below(4) > 0
   var meeting = Meeting {
     board: Switchboard(Settings { has_indigenous_channel, turn: turn * 1m, rest: rest * 1m }),
-    model: Model {
-      languages: Language.all.filter(each => each != :indigenous or has_indigenous_channel),
-    },
+    model: Model(has_indigenous_channel),
   }
 
   mics = List.filled_by(3 + rng.below(4), i => Mic(11 + i))
@@ -192,7 +191,7 @@ test "obeying the prompts relieves the tired, and harms nobody" (seed: u32) {
   for step in 0..60 {
     mic = mics[rng.below(mics.size)]
     match if step == 0 { 0 } else { rng.below(8) } {
-      0 => meeting.report(:declared(Declaration { mic: 1, language: Language.all[rng.below(3)] }))
+      0 => meeting.report(declared(1, Language.all[rng.below(3)]))
       1 | 2 => meeting.report(:interpreter_on(mic))
       3 | 4 => meeting.report(:interpreter_off(mic))
       else => meeting.wait(1 + rng.below(turn))
@@ -229,8 +228,7 @@ test "as few as possible of the tired are put back to work" (seed: u32) {
   for step in 0..100 {
     mic = team[rng.below(team.size)].mic
     match if step == 0 { 0 } else { rng.below(12) } {
-      0 | 1 =>
-        meeting.report(:declared(Declaration { mic: 1, language: Language.all[rng.below(3)] }))
+      0 | 1 => meeting.report(declared(1, Language.all[rng.below(3)]))
       2 => meeting.wait(turn)
       3..=6 => meeting.report(:interpreter_off(mic))
       else => meeting.report(:interpreter_on(mic))

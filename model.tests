@@ -5,8 +5,9 @@
 import random
 import ./cast { anne, benoit, ida, joanasie, one_way, set_of, tina, ulaayu }
 import ./language { Interpreter, Language, Mic }
+import ./meetings { declared }
 import ./plan { Plan }
-import ./room { Declaration, Event }
+import ./room { Event }
 import ./routing { Job }
 import ./switchboard { Settings, Switchboard }
 
@@ -44,6 +45,10 @@ pub data Model {
   choices: Map<Mic, Language> = Map(),
   // Who was interpreting in each minute so far.
   minutes: List<List<Mic>> = [],
+}
+
+pub fn Model.new(has_indigenous_channel: Bool) -> Model {
+  Model { languages: Language.all.filter(each => each != :indigenous or has_indigenous_channel) }
 }
 
 // Returns whether the event is accepted.
@@ -266,7 +271,7 @@ pub fn draw_event(edit rng: random.Rng) -> Event {
   match rng.below(12) {
     0 => :speaker_on(mic)
     1 => :speaker_off(mic)
-    2 | 3 => :declared(Declaration { mic, language: Language.all[rng.below(3)] })
+    2 | 3 => declared(mic, Language.all[rng.below(3)])
     4 | 5 => :joined(who)
     6 => :left(who.mic)
     7 | 8 => :interpreter_off(who.mic)
@@ -277,9 +282,7 @@ pub fn draw_event(edit rng: random.Rng) -> Event {
 test "the switchboard agrees with the model" (seed: u32, has_indigenous_channel: Bool) {
   var rng = random.new(seed)
   var board = Switchboard(Settings { has_indigenous_channel, turn: turn * 1m, rest: rest * 1m })
-  var model = Model {
-    languages: Language.all.filter(each => each != :indigenous or has_indigenous_channel),
-  }
+  var model = Model(has_indigenous_channel)
 
   for _ in 0..150 {
     before = board.plan()

@@ -3,9 +3,10 @@
 
 import random
 import ./language { Language, Mic }
+import ./meetings { declared }
 import ./model { Model, check_no_feedback, draw_event }
 import ./plan { Countdown, Plan }
-import ./room { Declaration, Event }
+import ./room { Event }
 import ./switchboard { Settings, Switchboard }
 
 // `seconds` is what's left of the interpreter's own allowance. It stands still while they have a
@@ -165,7 +166,7 @@ pub fn draw_busy_event(edit rng: random.Rng, plan: Plan) -> Event {
   match rng.below(10) {
     0 | 1 => :speaker_on(mic)
     2 | 3 => :speaker_off(mic)
-    4 if mic < 4 => :declared(Declaration { mic, language: Language.all[rng.below(3)] })
+    4 if mic < 4 => declared(mic, Language.all[rng.below(3)])
     5 => :finished(rng.choice(plan.seats)?.mic else mic)
     else => draw_event(edit rng)
   }
@@ -176,7 +177,11 @@ test "finishing agrees with the model, and only delays" (seed: u32) {
   allowance = [0, 1, 4, 4, 60][rng.below(5)]
   settings = Settings { has_indigenous_channel: rng.below(4) > 0, turn: 12s, rest: 8s }
   var board = Switchboard(Settings { ..settings, allowance: allowance * 1_000_000 })
-  var meeting = Meeting { allowance, model: Model { languages: [] }, plain: Switchboard(settings) }
+  var meeting = Meeting {
+    allowance,
+    model: Model(settings.has_indigenous_channel),
+    plain: Switchboard(settings),
+  }
 
   for _ in 0..300 {
     if rng.below(4) == 0 {
