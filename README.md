@@ -103,4 +103,4 @@ Third, choices of channel are played:
 - That it's whoever joined last who goes without, when several choices would make a loop together.
 - The C interface, by hosts/c/tests.c.
 
-model.tests runs generated meetings against a brute-force model, and handover.tests obeys their prompts in every order, both with no allowance. sentences.tests runs meetings that have one against a model of finishing, and choices.tests adds choices of channel and a model of listening. The library can't tell whether people really speak the language that they declared, or whether the daemon follows the plan.
+switchboard_generated.tests runs generated meetings against a brute-force model, and prompts_generated.tests obeys their prompts in every order, both with no allowance. finishing_generated.tests runs meetings that have one against a model of finishing, and listening_generated.tests adds choices of channel and a model of listening. The library can't tell whether people really speak the language that they declared, or whether the daemon follows the plan.

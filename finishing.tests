@@ -1,3 +1,5 @@
+// Examples of finishing a sentence, and of the jobs that wait for it.
+
 import ./cast { anne, benoit, ida, joanasie, mary, one_way, set_of, tina }
 import ./language { Interpreter }
 import ./meetings {

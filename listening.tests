@@ -1,3 +1,5 @@
+// Examples of choosing a channel to listen to.
+
 import ./cast { anne, benoit, ida, one_way }
 import ./meetings {
   chose, elder, english, feed_on, french, meeting, seat_of, stray, three_channels, two_channels,

@@ -1,6 +1,5 @@
-// Runs generated meetings through the switchboard and through a slow model, which is written from
-// the spec and the notes. The model finds the best coverage by trying every use of every
-// interpreter.
+// The slow model that generated meetings are checked against, which is written from the spec and
+// the notes. It finds the best coverage by trying every use of every interpreter.
 
 import random
 import ./cast { anne, benoit, ida, joanasie, one_way, set_of, tina, ulaayu }
@@ -9,7 +8,7 @@ import ./meetings { declared }
 import ./plan { Plan }
 import ./room { Event }
 import ./routing { Job }
-import ./switchboard { Settings, Switchboard }
+import ./switchboard { Switchboard }
 
 pub const turn = 6
 pub const rest = 4
@@ -211,7 +210,7 @@ pub fn check_relief_is_foretold(board: Switchboard) {
 
 // A direct interpreter who's still on air keeps their channel, unless moving them does some good.
 // Sparing someone who's tired counts.
-fn Model.check_nobody_is_moved(self, before: Plan, plan: Plan) {
+pub fn Model.check_nobody_is_moved(self, before: Plan, plan: Plan) {
   fit = @fit_to_work(before)
   team = if working(plan).all(mic => fit.has(mic)) { fit } else { @switched_on.keys() }
   for language in Language.all {
@@ -255,15 +254,6 @@ fn Model.can_do(self, mic: Mic, job: Job) -> Bool {
   who.understands.has(job.from) and who.speaks.has(job.into)
 }
 
-// A headset only changes when the sound in the room does.
-fn check_headsets_are_steady(before: Plan, plan: Plan) {
-  if plan.floor != before.floor or plan.channels != before.channels { return }
-
-  for seat in plan.seats {
-    expect before.seats.all(earlier => earlier.mic != seat.mic or earlier.hears == seat.hears)
-  }
-}
-
 // Events that add people and switch them on are the commoner, so that the booths are often busy.
 pub fn draw_event(edit rng: random.Rng) -> Event {
   who = people[rng.below(people.size)]
@@ -276,70 +266,5 @@ pub fn draw_event(edit rng: random.Rng) -> Event {
     6 => :left(who.mic)
     7 | 8 => :interpreter_off(who.mic)
     else => :interpreter_on(who.mic)
-  }
-}
-
-test "the switchboard agrees with the model" (seed: u32, has_indigenous_channel: Bool) {
-  var rng = random.new(seed)
-  var board = Switchboard(Settings { has_indigenous_channel, turn: turn * 1m, rest: rest * 1m })
-  var model = Model(has_indigenous_channel)
-
-  for _ in 0..150 {
-    before = board.plan()
-    spoken_before = model.spoken
-    event = draw_event(edit rng)
-    if model.apply(event) { board.report(event) } else { expect board.report(event) fails _ }
-
-    plan = board.plan()
-    model.check_sound(plan)
-    model.check_prompts(plan)
-
-    // Nobody is moved unless the language changed, someone at work stopped, or it does some good.
-    is_anyone_gone = working(before).any(mic => not model.switched_on.has(mic))
-    if model.spoken == spoken_before and not is_anyone_gone and score(plan) == score(before) {
-      expect working(plan) == working(before)
-    }
-
-    if model.spoken == spoken_before { model.check_nobody_is_moved(before, plan) }
-
-    if spoken_before is not none and model.spoken != spoken_before {
-      model.check_the_work_is_kept(before, plan)
-    }
-
-    if spoken_before is not none { model.check_the_tired_are_spared(before, plan) }
-    check_headsets_are_steady(before, plan)
-
-    // Reporting something twice changes nothing, whether or not it's refused.
-    var repeated = copy board
-    repeated.report(event) catch _ {}
-    expect repeated.plan() == plan
-
-    minutes = rng.below(3)
-    board.pass_time(minutes * 1m)
-    model.minutes.grow_by(minutes, if plan.floor is none { [] } else { working(plan) })
-    model.check_prompts(board.plan())
-    check_relief_is_foretold(board)
-  }
-}
-
-test "an undeclared microphone leaves no trace" (seed: u32, has_indigenous_channel: Bool) {
-  var rng = random.new(seed)
-  var board = Switchboard(Settings { has_indigenous_channel, turn: turn * 1m, rest: rest * 1m })
-  var interrupted = copy board
-  stray: Mic = 99
-
-  // The two meetings have the same events, but in one, a stray microphone is on during some.
-  for _ in 0..150 {
-    event = draw_event(edit rng)
-    board.report(event) catch _ { continue }
-
-    if rng.below(2) == 0 { interrupted.report(:speaker_on(stray)) }
-    interrupted.report(event)
-    interrupted.report(:speaker_off(stray))
-    expect interrupted.plan() == board.plan()
-
-    elapsed = rng.below(3) * 1m
-    board.pass_time(elapsed)
-    interrupted.pass_time(elapsed)
   }
 }

@@ -1,12 +1,12 @@
 // Runs generated meetings with and without choices of channel. A slow model of listening, written
-// from the ticket and the notes, works out the first's plan from the second's.
+// from the notes, works out the first's plan from the second's.
 
 import random
+import ./finishing_generated { draw_busy_event }
 import ./language { Language, Mic }
 import ./model { Model, check_no_feedback }
 import ./plan { Plan }
 import ./room { Choice, Event }
-import ./sentences { draw_busy_event }
 import ./switchboard { Settings, Switchboard }
 
 // Whether following the sound upstream from a headset comes back to it.

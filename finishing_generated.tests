@@ -160,7 +160,7 @@ fn Meeting.check_nobody_is_cut_off(self, before: Plan, plan: Plan) {
   }
 }
 
-// The floor changes hands far more often than in model.tests, so that finishings overlap.
+// The floor changes hands far more often than with `draw_event`, so that finishings overlap.
 pub fn draw_busy_event(edit rng: random.Rng, plan: Plan) -> Event {
   mic = Mic(1 + rng.below(4))
   match rng.below(10) {
