@@ -383,3 +383,48 @@ test "a new language goes to whoever was working, and not to a resting partner's
   board.pass_time(4s)
   board.expect_channels([:direct(benoit.mic), :floor(french), not_offered])
 }
+
+test "a language that's declared just after the button leaves a sentence that nobody spoke" {
+  var board = meeting(three_channels, [anne, ida], floor: french)
+  board.pass_time(1m)
+  board.report(:speaker_off(french))
+  board.pass_time(1m)
+
+  var declared_first = copy board
+  declared_first.report(declared(french, :english))
+  declared_first.report(:speaker_on(french))
+  declared_first.expect_channels([:floor(french), :direct(anne.mic), :direct(ida.mic)])
+
+  board.report(:speaker_on(french))
+  board.report(declared(french, :english))
+  board.expect_channels([:finishing(anne.mic), waiting, :finishing(ida.mic)])
+  expect board.time_left(anne) == 4s and board.time_left(ida) == 8s
+}
+
+test "a remark that's shorter than the allowance can reach no channel" {
+  var board = meeting(two_channels, [anne], floor: english)
+  board.pass_time(1m)
+  board.report(:speaker_on(french))
+  for elapsed in [0s, 1s, 1s, 1s] {
+    board.pass_time(elapsed)
+    board.expect_channels([waiting, :finishing(anne.mic), not_offered])
+  }
+
+  board.report(:speaker_off(french))
+  board.expect_channels([:floor(english), :direct(anne.mic), not_offered])
+  expect seat_of(board, anne).finishing is none
+}
+
+test "a forgotten microphone gets the floor between speakers, and counts as work" {
+  var board = meeting(two_channels, [anne], floor: english)
+  board.report(:speaker_on(french))
+  board.pass_time(1m)
+  board.report(:speaker_off(french))
+  expect board.plan().floor == english and board.time_left(anne) == 4s
+  board.expect_channels([:finishing(anne.mic), waiting, not_offered])
+
+  board.pass_time(28m + 59s)
+  expect seat_of(board, anne).prompt == :nothing
+  board.pass_time(1s)
+  expect seat_of(board, anne).prompt == :no_relief
+}

@@ -1,6 +1,6 @@
 // Examples of choosing a channel to listen to.
 
-import ./cast { anne, benoit, ida, one_way }
+import ./cast { anne, benoit, ida, mary, one_way }
 import ./meetings {
   chose, elder, english, feed_on, french, meeting, seat_of, stray, three_channels, two_channels,
 }
@@ -178,4 +178,19 @@ test "three who are finishing can make a chain, but not a loop" {
   board.report(chose(ida, :english))
   for who in [anne, benoit] { board.report(chose(who, :french)) }
   expect board.headsets() == [some(ida.mic), some(anne.mic), some(stray), some(into_french.mic)]
+}
+
+test "a relay who's replaced hears their chosen channel once they've stopped finishing on it" {
+  var board = meeting(three_channels, [anne, ida], off_air: [mary], floor: french)
+  board.report(chose(ida, :indigenous))
+  board.pass_time(1m)
+  expect feed_on(board, :indigenous) == :relay(ida.mic) and seat_of(board, ida).hears == anne.mic
+
+  board.report(:interpreter_on(mary.mic))
+  expect feed_on(board, :indigenous) == :finishing(ida.mic)
+  expect seat_of(board, ida).finishing?.time_left == 4s
+  expect seat_of(board, ida).job is none and seat_of(board, ida).hears == anne.mic
+
+  board.pass_time(4s)
+  expect feed_on(board, :indigenous) == :direct(mary.mic) and seat_of(board, ida).hears == mary.mic
 }

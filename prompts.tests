@@ -2,7 +2,8 @@
 
 import ./cast { anne, benoit, claire, ida, joanasie, mary, one_way, set_of, tina, ulaayu }
 import ./meetings {
-  declared, feed_on, meeting, no_allowance, seat_of, speak, speaker, stray, three_channels,
+  declared, english, feed_on, meeting, no_allowance, seat_of, speak, speaker, stray, three_channels,
+  two_channels,
 }
 import ./room { Event }
 import ./switchboard { Settings, Switchboard }
@@ -412,4 +413,47 @@ test "relief is coming when it takes two, and the first has been called on air" 
   board.report(:interpreter_on(mary.mic))
   board.report(:interpreter_off(ida.mic))
   expect feed_on(board, :indigenous) == :relay(mary.mic)
+}
+
+test "of partners who are on air, the one who has been on longest is asked" {
+  marc = one_way(40, :english, :french)
+  var board = meeting(two_channels, [anne, marc, benoit], floor: english)
+  board.pass_time(30m)
+  expect board.prompts() == [:hand_over_to(marc.mic), :take_over_from(anne.mic), :nothing]
+  board.report(:interpreter_off(anne.mic))
+  expect feed_on(board, :french) == :direct(marc.mic)
+}
+
+test "time under an undeclared microphone counts as a rest" {
+  var board = meeting(two_channels, [anne], off_air: [benoit], floor: english)
+  board.pass_time(30m)
+  expect seat_of(board, anne).prompt == :hand_over_to(benoit.mic)
+
+  board.report(:speaker_on(stray))
+  board.pass_time(10m)
+  board.report(:speaker_off(stray))
+  expect feed_on(board, :french) == :direct(anne.mic)
+  expect board.prompts() == [:nothing, :nothing]
+}
+
+test "someone new at a tired interpreter's seat isn't called until the seat has had a rest" {
+  var board = meeting(two_channels, [anne], floor: english)
+  board.pass_time(30m)
+  board.report(:left(anne.mic))
+  board.report(:joined(one_way(anne.mic, :english, :french)))
+  expect feed_on(board, :french) == :unserved(:no_interpreter) and board.plan().should_pause
+  expect board.prompts() == [:nothing]
+
+  board.pass_time(9m + 59s)
+  expect board.prompts() == [:nothing]
+  board.pass_time(1s)
+  expect board.prompts() == [:go_on_air]
+}
+
+test "relief stops coming when the interpreter who was called on air leaves" {
+  var board = meeting(three_channels, [ida], off_air: [anne, tina], floor: english)
+  board.pass_time(30m)
+  expect board.prompts() == [:relief_coming, :go_on_air, :nothing]
+  board.report(:left(anne.mic))
+  expect board.prompts() == [:no_relief, :go_on_air]
 }
