@@ -1,6 +1,6 @@
 // What the daemon has reported about the room: who is there, and whose microphone is on.
 
-import ./language { Interpreter, Language, Mic }
+import ./language { Interpreter, Language, Languages, Mic }
 
 // Something that happened in the room. Reporting a button or a language twice changes nothing.
 pub type Event =
@@ -71,7 +71,9 @@ pub fn Room.floor_language(self) -> Language? {
   if @floor() is none { none } else { @spoken }
 }
 
-pub fn Room.apply(edit self, event: Event) fails Refusal {
+// Records an event, in a meeting that has the `offered` channels. Every refusal is made here, even
+// of the events that leave the room as it was.
+pub fn Room.apply(edit self, event: Event, offered: Languages) fails Refusal {
   claim if fails { identical(self, old self) }
 
   // Nobody stays on after switching off or leaving.
@@ -116,7 +118,10 @@ pub fn Room.apply(edit self, event: Event) fails Refusal {
       @on_air.retain(interpreter => interpreter.mic != mic)
     }
     :finished(mic) | :cleared_choice(mic) => _ = @interpreter_at(mic)
-    :chose(choice) => _ = @interpreter_at(choice.mic)
+    :chose(choice) => {
+      _ = @interpreter_at(choice.mic)
+      if not offered.has(choice.channel) { fail :no_such_channel }
+    }
   }
 
   @spoken = if @speakers.last() is some(mic) { @declared.get(mic) } else { @last_spoken }

@@ -191,56 +191,54 @@ export fn Switchboard.report(edit self, event: Event) fails Refusal {
   })
 
   had_floor = @room.floor_language()
-  @room.apply(event)
+  @room.apply(event, @offered)
   match event {
     :finished(mic) => @finishing.end(mic)
-    :chose(choice) if not @offered.has(choice.channel) => fail :no_such_channel
     :chose(choice) => @choices[choice.mic] = choice.channel
-    :cleared_choice(mic) | :left(mic) => _ = @choices.swap_remove(mic)
-    else => {}
+    :cleared_choice(mic) => _ = @choices.swap_remove(mic)
+    // Any other event is about the room, so the jobs are given out again.
+    else => {
+      if event is :left(mic) { _ = @choices.swap_remove(mic) }
+
+      // Everyone at work begins finishing, and `follow` ends that at once for those who carry on.
+      // So it makes no difference why someone lost their channel.
+      if had_floor is some(language) { @finishing.begin(language, @routes) }
+      if @room.last_spoken is some(spoken) {
+        @routes = routing.reroute(@offered, spoken, @room.on_air, @routes, @fatigue)
+      }
+
+      spec begun = @finishing
+      prove every each in begun.finishers { finishing_rules.is_able(each, @offered, old @room) }
+      @finishing.follow(@room, @routes)
+      proof finishing_proofs.those_who_stay_are_able(
+        event,
+        @offered,
+        old @room,
+        @room,
+        @routes,
+        begun,
+        @finishing,
+      )
+      proof finishing_proofs.only_the_ended_stop(
+        event,
+        @room,
+        @routes,
+        old @finishing,
+        begun,
+        @finishing,
+      )
+      proof finishing_proofs.the_displaced_begin(
+        (old self).plan(),
+        had_floor,
+        old @routes,
+        @room,
+        @routes,
+        old @finishing,
+        begun,
+        @finishing,
+      )
+    }
   }
-
-  // These leave the room as it was, so the jobs aren't given out again.
-  if event is :finished(_) | :chose(_) | :cleared_choice(_) { return }
-
-  // Everyone at work begins finishing, and `follow` ends that at once for those who carry on. So
-  // it makes no difference why someone lost their channel.
-  if had_floor is some(language) { @finishing.begin(language, @routes) }
-
-  if @room.last_spoken is some(spoken) {
-    @routes = routing.reroute(@offered, spoken, @room.on_air, @routes, @fatigue)
-  }
-
-  spec begun = @finishing
-  prove every each in begun.finishers { finishing_rules.is_able(each, @offered, old @room) }
-  @finishing.follow(@room, @routes)
-  proof finishing_proofs.those_who_stay_are_able(
-    event,
-    @offered,
-    old @room,
-    @room,
-    @routes,
-    begun,
-    @finishing,
-  )
-  proof finishing_proofs.only_the_ended_stop(
-    event,
-    @room,
-    @routes,
-    old @finishing,
-    begun,
-    @finishing,
-  )
-  proof finishing_proofs.the_displaced_begin(
-    (old self).plan(),
-    had_floor,
-    old @routes,
-    @room,
-    @routes,
-    old @finishing,
-    begun,
-    @finishing,
-  )
 }
 
 // Says how many microseconds have passed since the last call, or since the meeting began. Call it
