@@ -4,6 +4,8 @@
 // A panic would take the audio daemon down with it.
 must not panic
 
+part switchboard_proofs, switchboard_rules
+
 import ./event_rules
 import ./fatigue { Fatigue }
 import ./finishing { Finishing, longest_allowance }
@@ -113,14 +115,7 @@ export fn Switchboard.report(edit self, event: Event) fails Refusal {
   }
 
   claim if fails { identical(self, old self) }
-  claim if succeeds {
-    event_rules.follows_speakers(old @room, event, @room)
-      and event_rules.follows_declarations(old @room, event, @room)
-      and event_rules.follows_language(old @room, @room)
-      and event_rules.follows_seats(old @room, event, @room)
-      and event_rules.follows_on_air(old @room, event, @room)
-      and event_rules.follows_choices(old @choices, event, @choices)
-  }
+  claim if succeeds { is_recorded(old self, event, self) }
 
   // This is what routing.tiredness_cuts_nobody_off is about, and how swaps are tried out.
   claim if succeeds
@@ -141,43 +136,18 @@ export fn Switchboard.report(edit self, event: Event) fails Refusal {
     identical(self, Switchboard { ..old self, choices: @choices })
   }
 
-  spec allowance = old @finishing.allowance
-  spec were_finishing = old @finishing.finishers
-
-  claim if succeeds and (old self).plan() returns shown {
-    finishing_rules.begins_rightly(
-      shown,
-      finishing_rules.language_on_floor(old @room),
-      @room,
-      @routes,
-      allowance,
-      were_finishing,
-      @finishing.finishers,
-    )
-  }
-
-  claim if succeeds {
-    finishing_rules.ends_rightly(
-      event, @room, @routes, allowance, were_finishing, @finishing.finishers,
-    )
-  }
+  claim if succeeds and (old self).plan() returns shown { begins_finishings(old self, shown, self) }
+  claim if succeeds { ends_finishings(old self, event, self) }
 
   // Rule 10.
+  spec allowance = old @finishing.allowance
   claim if succeeds
       and allowance > 0s
       and (old self).plan() returns shown
       and @plan() returns next {
     finishing_rules.cuts_nobody_off(shown, next, @room, allowance)
   } by {
-    finishing_proofs.nobody_is_cut_off(
-      (old self).plan(),
-      @plan(),
-      finishing_rules.language_on_floor(old @room),
-      @room,
-      @routes,
-      were_finishing,
-      @finishing,
-    )
+    the_displaced_have_time(old self, self)
   }
 
   // No event changes the meeting's channels, its allowance, or how tired anyone is.
@@ -208,35 +178,8 @@ export fn Switchboard.report(edit self, event: Event) fails Refusal {
       }
 
       spec begun = @finishing
-      prove every each in begun.finishers { finishing_rules.is_able(each, @offered, old @room) }
       @finishing.follow(@room, @routes)
-      proof finishing_proofs.those_who_stay_are_able(
-        event,
-        @offered,
-        old @room,
-        @room,
-        @routes,
-        begun,
-        @finishing,
-      )
-      proof finishing_proofs.only_the_ended_stop(
-        event,
-        @room,
-        @routes,
-        old @finishing,
-        begun,
-        @finishing,
-      )
-      proof finishing_proofs.the_displaced_begin(
-        (old self).plan(),
-        had_floor,
-        old @routes,
-        @room,
-        @routes,
-        old @finishing,
-        begun,
-        @finishing,
-      )
+      proof finishing_follows(old self, event, begun, @room, @routes, @finishing)
     }
   }
 }
@@ -293,16 +236,7 @@ export fn Switchboard.plan(self) -> Plan {
   claim listening_rules.suits_each_headset(result, unchosen, @finishing.finishers)
   claim listening_rules.has_no_loop(result)
   claim listening_rules.plays_only_live_mics(result)
-
-  // What `report` and `pass_time` go by is still shown.
-  claim finishing_rules.plays_each_finisher(result, @finishing.finishers)
-  claim finishing_rules.shows_each_finisher(result, @finishing.finishers, @finishing.allowance)
-  claim rules.shows_the_room(result, @room)
-  claim result.shows_started(@live_routes(), @finishing)
-  claim every seat in result.seats { seat.job == routing.route_of(@live_routes(), seat.mic)?.job }
-  claim every route in @live_routes() {
-    any seat in result.seats { seat.mic == route.mic and seat.job == route.job }
-  }
+  claim shows_the_meeting(result, self)
 
   var chosen = @plan_without_choices()
   listening.follow_choices(edit chosen, @choices, @finishing)
@@ -318,18 +252,8 @@ fn Switchboard.plan_without_choices(self) -> Plan {
   claim finishing_rules.has_no_loop(result)
   claim finishing_rules.plays_only_live_mics(result)
   claim finishing_rules.suits_each_headset(result, plain, finishers)
-  claim finishing_rules.plays_each_finisher(result, finishers)
-  claim finishing_rules.shows_each_finisher(result, finishers, @finishing.allowance)
   claim finishing_rules.waits_when_needed(result, plain, finishers)
-
-  // The seats show the jobs that `report` and `pass_time` go by.
-  claim rules.shows_the_room(result, @room)
-  claim result.shows_started(@live_routes(), @finishing)
-  claim every seat in result.seats { seat.job == routing.route_of(@live_routes(), seat.mic)?.job }
-  claim every route in @live_routes() {
-    any seat in result.seats { seat.mic == route.mic and seat.job == route.job }
-  }
-
+  claim shows_the_meeting(result, self)
   claim listening_proofs.is_ready(result, finishers)
 
   var delayed = @plan_without_allowance()
@@ -403,11 +327,4 @@ pub fn choices_stay_apart(
   b.pass_time(elapsed) catch _ {}
   a.report(event) catch _ {}
   b.report(event) catch _ {}
-}
-
-spec fn differ_only_in_choices(a: Switchboard, b: Switchboard) -> Bool {
-  identical(
-    (a.offered, a.room, a.routes, a.fatigue, a.finishing),
-    (b.offered, b.room, b.routes, b.fatigue, b.finishing),
-  )
 }
