@@ -147,8 +147,7 @@ fn keep_at_work(
 
     // Whoever gave up the first job may be next in line for the second.
     busy = kept.get(1 - at)?.mic
-    chosen = staff(route.job, workers, previous, busy, routes.get(at + 1)?.job)
-      else staff(route.job, team, previous, busy)
+    chosen = staff(route.job, workers, previous, busy) else staff(route.job, team, previous, busy)
     if chosen is some(first_in_line) { kept[at] = first_in_line }
   }
 
@@ -258,7 +257,7 @@ fn staff_both(a: Job, b: Job, team: [Interpreter], previous: [Route]) -> List<Ro
     }
   }
 
-  for_a = try staff(a, team, previous, other: b)
+  for_a = try staff(a, team, previous)
   if staff(b, team, previous, busy: for_a.mic) is some(for_b) { return [for_a, for_b] }
 
   only_for_b = try staff(b, team, previous)
@@ -266,14 +265,8 @@ fn staff_both(a: Job, b: Job, team: [Interpreter], previous: [Route]) -> List<Ro
 }
 
 // Finds an interpreter for a job, apart from the one who's `busy`. Whoever has the job's channel
-// keeps it, and whoever has the `other` job's channel is only moved as a last resort.
-fn staff(
-  job: Job,
-  team: [Interpreter],
-  previous: [Route],
-  busy: Mic? = none,
-  other: Job? = none,
-) -> Route? {
+// keeps it, and otherwise it goes to the front of `team`.
+fn staff(job: Job, team: [Interpreter], previous: [Route], busy: Mic? = none) -> Route? {
   claim if result is some(route) {
     route.job == job and busy != route.mic and is_staffed(route, team)
   }
@@ -285,11 +278,7 @@ fn staff(
   }
 
   able = team.filter(each => each.can_work(job.from, job.into) and busy != each.mic)
-  chosen = try able.min_by(each => match route_of(previous, each.mic) {
-    some(route) if route.job.into == job.into => 0
-    some(route) if other?.into == route.job.into => 2
-    else => 1
-  })
-
+  holder = route_into(previous, job.into)?.mic
+  chosen = try (able.first_where(each => holder == each.mic) else able.first())
   Route { mic: chosen.mic, job }
 }
