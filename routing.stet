@@ -1,7 +1,18 @@
 // Decides which interpreter works on which channel.
 //
 // With three languages, at most two channels need interpreting. So there are only a few shapes that
-// an answer can have, and trying them from best to worst finds the best one.
+// an answer can have, and trying them from best to worst finds the best one. Each of these settles
+// the ties that those above it leave:
+//
+// 1. The most channels are served, and then with the fewest relays (`choose`).
+// 2. The fewest people who have stopped and are still tired go back to work (`reroute`, and
+//    `choose` for the two ways round a relay).
+// 3. If only one channel can be direct, it's the one whose interpreter can carry on, and then the
+//    first of English, French and the Indigenous language (`other_languages`).
+// 4. Whoever has a channel keeps it (`staff`).
+// 5. At a change of language, nobody new takes a job from someone who was working, and would be
+//    left with none (`keep_at_work`).
+// 6. A job goes to whoever has been on air longest (`staff`, by the order of the team).
 
 import ./fatigue { Fatigue }
 import ./language { Interpreter, Language, Languages, Mic }
@@ -90,32 +101,17 @@ pub fn reroute(
 
   fit = on_air.filter(each => not is_resting(each.mic, previous, fatigue))
   resting = on_air.filter(each => is_resting(each.mic, previous, fatigue))
-  routes = keep_at_work(choose(channels, spoken, fit, previous), spoken, fit, previous)
-  if resting.is_empty() { return routes }
+  var routes = choose(channels, spoken, fit, previous)
 
   team = fit + resting
-  with_help = keep_at_work(choose(channels, spoken, team, previous), spoken, team, previous)
-  would_serve = with_help.size > routes.size
-  would_end_relay = count_direct(with_help, spoken) > count_direct(routes, spoken)
-  if not (would_serve or would_end_relay) { return routes }
+  if not resting.is_empty() {
+    with_help = choose(channels, spoken, team, previous, to_spare: resting)
+    would_serve = with_help.size > routes.size
+    would_end_relay = count_direct(with_help, spoken) > count_direct(routes, spoken)
+    if would_serve or would_end_relay { routes = with_help }
+  }
 
-  // Each job has gone to someone fit where it could, but a relay can also go the other way round.
-  turned = turn_round(with_help, team, previous) else return with_help
-  other_way = keep_at_work(turned, spoken, team, previous)
-  prove is_workable(other_way, channels, spoken, team)
-  prove every each in team { on_air.has(each) }
-  if count_at_work(resting, other_way) < count_at_work(resting, with_help) { return other_way }
-  with_help
-}
-
-// If there's a relay, returns routes that serve its channel directly, and relay the other from it.
-fn turn_round(routes: [Route], team: [Interpreter], previous: [Route]) -> List<Route>? {
-  [direct, relay] = routes else return none
-  if relay.job.from != direct.job.into { return none }
-
-  to_second = Job { from: direct.job.from, into: relay.job.into }
-  back = Job { from: relay.job.into, into: direct.job.into }
-  staff_both(to_second, back, team, previous)
+  if is_new_language(spoken, previous) { keep_at_work(routes, team, previous) } else { routes }
 }
 
 // The first route is always direct, so it says which language the routes were for.
@@ -123,30 +119,25 @@ fn is_new_language(spoken: Language, previous: [Route]) -> Bool {
   previous.first() is some(route) and route.job.from != spoken
 }
 
-// At a change of language, offers each job that went to someone new to those who were working, and
-// would be left with none. It only changes who does the jobs.
-fn keep_at_work(
-  routes: [Route],
-  spoken: Language,
-  team: [Interpreter],
-  previous: [Route],
-) -> List<Route> {
+// Offers each job that went to someone new to those who were working, and would be left with none.
+// It only changes who does the jobs.
+fn keep_at_work(routes: [Route], team: [Interpreter], previous: [Route]) -> List<Route> {
   proved require routes.size <= 2 and are_distinct(routes)
+  proved require if routes is [first, second] { first.job != second.job }
   proved require every route in routes { is_staffed(route, team) }
 
   claim result.size == routes.size and are_distinct(result)
   claim every at, route in result { route.job == routes[at].job and is_staffed(route, team) }
-  claim if is_new_language(spoken, previous) { rules.keeps_the_work(previous, result, team) }
+  claim rules.keeps_the_work(previous, result, team)
 
   var kept = copy routes
-  if not is_new_language(spoken, previous) { return kept }
-
   workers = team.filter(each => route_of(previous, each.mic) is not none)
   for at, route in routes {
     if route_of(previous, route.mic) is not none { continue }
 
-    // Whoever gave up the first job may be next in line for the second.
-    busy = kept.get(1 - at)?.mic
+    // Whoever has the other job stays there. Someone who gave up the first job may be next in line
+    // for the second, so the whole team is asked if no worker can do it.
+    busy = kept.first_where(other => other.job != route.job)?.mic
     chosen = staff(route.job, workers, previous, busy) else staff(route.job, team, previous, busy)
     if chosen is some(first_in_line) { kept[at] = first_in_line }
   }
@@ -185,12 +176,14 @@ pub proof fn tiredness_cuts_nobody_off(
 }
 
 // Returns the routes that serve the most channels, with the fewest relays. Among equally good ones,
-// it keeps people where `previous` had them, and otherwise prefers the front of `team`.
+// it keeps people where `previous` had them, and otherwise prefers the front of `team`. A relay
+// goes whichever way round uses fewer of those who are `to_spare`.
 pub fn choose(
   channels: Languages,
   spoken: Language,
   team: [Interpreter],
   previous: [Route],
+  to_spare: [Interpreter] = [],
 ) -> List<Route> {
   claim is_workable(result, channels, spoken, team)
   claim is_best(result, channels, spoken, team)
@@ -202,16 +195,27 @@ pub fn choose(
   if channels.has(first) and channels.has(second) {
     if staff_both(to_first, to_second, team, previous) is some(routes) { return routes }
 
-    onward = Job { from: first, into: second }
-    if staff_both(to_first, onward, team, previous) is some(routes) { return routes }
+    onward = staff_both(to_first, Job { from: first, into: second }, team, previous)
+    if onward is some(routes) and count_at_work(to_spare, routes) == 0 { return routes }
 
-    back = Job { from: second, into: first }
-    if staff_both(to_second, back, team, previous) is some(routes) { return routes }
+    back = staff_both(to_second, Job { from: second, into: first }, team, previous)
+    if with_fewer(to_spare, onward, back) is some(routes) { return routes }
   }
 
   if channels.has(first) and staff(to_first, team, previous) is some(route) { return [route] }
   if channels.has(second) and staff(to_second, team, previous) is some(route) { return [route] }
   []
+}
+
+// Returns whichever routes put fewer of these people to work. The `first` wins a tie.
+fn with_fewer(
+  people: [Interpreter],
+  take first: List<Route>?,
+  take second: List<Route>?,
+) -> List<Route>? {
+  a = first else return second
+  b = second else return a
+  if count_at_work(people, b) < count_at_work(people, a) { b } else { a }
 }
 
 // Returns the two languages that aren't being spoken. The first wins a tie, so if only one
