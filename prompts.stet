@@ -8,6 +8,7 @@ import ./relief_proofs
 import ./room { Room }
 import ./routing { Route, count_direct, route_of }
 import ./rules
+import ./trial { Trial, loses_no_channel }
 
 // What to show on an interpreter's console.
 pub type Prompt =
@@ -104,10 +105,10 @@ pub fn prompts(offered: Languages, room: Room, routes: [Route], fatigue: Fatigue
   claim if room.spoken is some(spoken) {
     every tired in room.interpreters, partner in room.interpreters {
       if result.of(tired.mic) == :hand_over_to(partner.mic) {
-        Booths { offered, spoken, on_air: room.on_air, routes, fatigue }.is_safe(Swap {
-          tired: tired.mic,
-          partner,
-        })
+        loses_no_channel(
+          Booths { offered, spoken, on_air: room.on_air, routes, fatigue },
+          Swap { tired: tired.mic, partner },
+        )
       }
     }
   }
@@ -129,7 +130,7 @@ pub fn prompts(offered: Languages, room: Room, routes: [Route], fatigue: Fatigue
   prove every swap in asked.swaps { room.interpreters.has(swap.partner) }
   prove every swap in asked.swaps { asked.of(swap.partner.mic) is :take_over_from(_) }
   prove relief_proofs.is_routed(booths, willing)
-  prove every swap in asked.swaps { booths.is_safe(swap) }
+  prove every swap in asked.swaps { loses_no_channel(booths, swap) }
 
   asked
 }
@@ -184,12 +185,9 @@ fn relieved_after_calls(booths: Booths, seated: [Interpreter], asked: Prompts) -
   coming = seated.filter(each => asked.of(each.mic) is :go_on_air)
   if coming.is_empty() { return [] }
 
-  var on_air = copy booths.on_air, routes = copy booths.routes
-  for each in coming {
-    on_air.push(each)
-    routes = routing.reroute(booths.offered, booths.spoken, on_air, routes, booths.fatigue)
-  }
+  var trial = Trial(booths)
+  for each in coming { trial.switch_on(each) }
 
-  later = Booths { ..booths, on_air, routes }
+  later = Booths { ..booths, on_air: trial.on_air, routes: trial.routes }
   later.swaps(share_out(later, seated).willing).map(swap => swap.tired)
 }

@@ -5,6 +5,7 @@ import ./language { Interpreter, Language, Languages, Mic }
 import ./relief_proofs { has_spare_partner, is_routed }
 import ./routing { Job, Route, is_resting, route_into, route_of }
 import ./rules
+import ./trial { loses_no_channel, try_swap }
 
 // The tired interpreter should switch off once the partner is on.
 pub data Swap { tired: Mic, partner: Interpreter }
@@ -63,7 +64,7 @@ pub fn Booths.swaps(self, willing: [Interpreter]) -> List<Swap> {
   claim every swap in result { @is_due(swap.tired) and willing.has(swap.partner) }
   claim are_separate(result)
   claim if is_routed(self, willing) {
-    every swap in result { @is_safe(swap) }
+    every swap in result { loses_no_channel(self, swap) }
   }
 
   claim every route in @routes {
@@ -160,7 +161,7 @@ fn Booths.best_partner(self, route: Route, spare: [Interpreter]) -> Interpreter?
 // channel's interpreter. Returns who would get it, or else who has to switch on first.
 fn Booths.stand_in(self, route: Route, free: [Interpreter], agreed: [Swap]) -> Interpreter? {
   claim if result is some(partner) {
-    free.has(partner) and @is_safe(Swap { tired: route.mic, partner })
+    free.has(partner) and loses_no_channel(self, Swap { tired: route.mic, partner })
   }
 
   leaving = agreed.map(swap => swap.tired) + [route.mic]
@@ -177,53 +178,9 @@ fn Booths.stand_in(self, route: Route, free: [Interpreter], agreed: [Swap]) -> I
 
     // The other booth may swap first, or may not swap at all.
     swap = Swap { tired: route.mic, partner }
-    if @is_harmless([swap]) and @is_harmless(agreed + [swap]) and @keeps_every_channel(swap) {
-      return partner
-    }
+    if try_swap(self, swap) is not :harmless { continue }
+    if agreed.is_empty() or try_swap(self, swap, earlier: agreed) is :harmless { return partner }
   }
 
   none
-}
-
-// Rule 11. Whether no channel would lose its interpreter, if the partner switched on and the tired
-// interpreter at once switched off.
-fn Booths.keeps_every_channel(self, swap: Swap) -> Bool {
-  claim if is_routed(self, [swap.partner]) and has_spare_partner(self, swap) { result }
-
-  var on_air = copy @on_air
-  on_air.push_unique(swap.partner)
-  both_on = routing.reroute(@offered, @spoken, on_air, @routes, @fatigue)
-  staying = on_air.filter(each => each.mic != swap.tired)
-  after = routing.reroute(@offered, @spoken, staying, both_on, @fatigue)
-  proof relief_proofs.a_spare_partner_keeps_every_channel(
-    self, swap, on_air, both_on, staying, after,
-  )
-  serves_all(after, @routes) and serves_all(after, both_on)
-}
-
-// The same, for claims, which can't tell that a call returns.
-pub spec fn Booths.is_safe(self, swap: Swap) -> Bool {
-  if @keeps_every_channel(swap) returns is_kept { is_kept }
-}
-
-fn serves_all(routes: [Route], earlier: [Route]) -> Bool {
-  // The claims on swaps rest on this, so they wouldn't notice a slip here.
-  claim result == every was in earlier {
-    any route in routes { route.job.into == was.job.into }
-  }
-
-  earlier.all(route => route_into(routes, route.job.into) is not none)
-}
-
-// Whether these swaps would end with every served channel going, and nobody tired put to work.
-fn Booths.is_harmless(self, swaps: [Swap]) -> Bool {
-  var on_air = copy @on_air, routes = copy @routes
-  for swap in swaps {
-    on_air.push_unique(swap.partner)
-    routes = routing.reroute(@offered, @spoken, on_air, routes, @fatigue)
-    on_air.retain(each => each.mic != swap.tired)
-    routes = routing.reroute(@offered, @spoken, on_air, routes, @fatigue)
-  }
-
-  serves_all(routes, @routes) and routes.all(route => not is_resting(route.mic, @routes, @fatigue))
 }

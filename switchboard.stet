@@ -21,6 +21,7 @@ import ./relief { Booths, Swap }
 import ./room { Event, Refusal, Room }
 import ./routing { Route }
 import ./rules
+import ./trial { loses_no_channel }
 
 pub data Settings {
   // There are always English and French channels.
@@ -287,13 +288,16 @@ fn Switchboard.plan_without_allowance(self) -> Plan {
   claim every seat in result.seats, partner in @room.interpreters {
     if seat.prompt == :hand_over_to(partner.mic) {
       @room.spoken is some(spoken)
-        and Booths {
-          offered: @offered,
-          spoken,
-          on_air: @room.on_air,
-          routes: @routes,
-          fatigue: @fatigue,
-        }.is_safe(Swap { tired: seat.mic, partner })
+        and loses_no_channel(
+          Booths {
+            offered: @offered,
+            spoken,
+            on_air: @room.on_air,
+            routes: @routes,
+            fatigue: @fatigue,
+          },
+          Swap { tired: seat.mic, partner },
+        )
     }
   }
 
