@@ -119,7 +119,8 @@ fn unasked(people: [Interpreter], swaps: [Swap]) -> List<Interpreter> {
 }
 
 // Returns those who could take over a route at once. While a channel is unserved, a partner's
-// switching on may put one of the two there, and then it takes a third to keep both channels.
+// switching on may put one of the two there, and then it takes a third to keep both channels. If
+// there's no third, that partner is passed over.
 fn Booths.partners(self, route: Route, spare: [Interpreter]) -> List<Interpreter> {
   claim every each in result { spare.has(each) and @could_relieve(route, each) }
   claim every each in spare {
@@ -128,13 +129,19 @@ fn Booths.partners(self, route: Route, spare: [Interpreter]) -> List<Interpreter
 
   Job { from, into } = route.job
   able = spare.filter(each => each.can_work(from, into))
+
+  // Nobody is passed over if every channel is served, or if there's a third.
   gap = @gap() else return able
   has_third = @on_air.any(each => {
     each.mic != route.mic and (each.can_work(from, into) or each.can_work(gap, into))
   })
 
   if has_third { return able }
+
+  // Everyone is passed over if someone on air could move to the gap once a partner was on.
   if @on_air.any(each => each.can_work(from, gap)) { return [] }
+
+  // Otherwise it's just those who could serve the gap themselves.
   able.filter(each => not each.can_work(from, gap))
 }
 
