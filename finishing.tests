@@ -364,7 +364,7 @@ test "a relay who keeps their job doesn't finish, even if their new source has t
   board.expect_channels([:direct(ida.mic), :relay(anne.mic), :floor(elder)])
 }
 
-test "a new language goes to whoever was working, and not to a resting partner's open microphone" {
+test "a new language goes to whoever was working, and not to a spare partner's open microphone" {
   var board = meeting(two_channels, [anne], floor: english)
   board.pass_time(30m)
   board.report(:joined(benoit))

@@ -4,7 +4,7 @@
 import random
 import ./language { Language, Mic }
 import ./meetings { declared }
-import ./model { Model, check_no_feedback, draw_event }
+import ./model { Model, check_no_loop, draw_event }
 import ./plan { Countdown, Plan }
 import ./room { Event }
 import ./switchboard { Settings, Switchboard }
@@ -126,7 +126,7 @@ fn Meeting.expected(self) -> Plan {
 
 // These look for harm without the model: a loop, someone on two channels, or a dead microphone.
 fn Meeting.check_sound(self, plan: Plan) {
-  check_no_feedback(plan)
+  check_no_loop(plan)
 
   heard = plan.channels.filter_map(feed => {
     if feed is :direct(mic) | :relay(mic) | :finishing(mic) { mic } else { none }

@@ -5,7 +5,7 @@
 import ./event_rules { follows_on_air }
 import ./finishing { Finisher, Finishing, are_routes_for, finisher_for }
 import ./finishing_rules {
-  begins_rightly, ends_rightly, is_able, is_displaced, is_finishing, is_new,
+  begins_rightly, ends_rightly, can_finish, is_displaced, is_finishing, is_new,
 }
 import ./language { Language, Languages }
 import ./plan { Plan }
@@ -102,7 +102,7 @@ pub proof fn nobody_is_cut_off(
   }
 }
 
-pub proof fn those_who_stay_are_able(
+pub proof fn those_who_stay_can_finish(
   event: Event,
   offered: Languages,
   old_room: Room,
@@ -113,10 +113,10 @@ pub proof fn those_who_stay_are_able(
 ) {
   require follows_on_air(old_room, event, room)
     and event_rules.refusal(offered, old_room, event) is none
-  require every each in begun.finishers { is_able(each, offered, old_room) }
+  require every each in begun.finishers { can_finish(each, offered, old_room) }
   require begun.follows_as(room, routes, after.finishers)
 
-  claim every each in after.finishers { is_able(each, offered, room) }
+  claim every each in after.finishers { can_finish(each, offered, room) }
   claim every each in begun.finishers {
     room.on_air.any(who => who.mic == each.mic)
       == not (event is :interpreter_off(mic) | :left(mic) and mic == each.mic)
@@ -171,7 +171,7 @@ pub proof fn the_held_back_go_unheard(plain: Plan, routes: [Route], finishing: F
 }
 
 // Rule 1. The longest chains pass through one finishing relay and one direct interpreter.
-pub proof fn headsets_reach_the_floor(
+pub proof fn finishing_makes_no_loop(
   plan: Plan,
   plain: Plan,
   routes: [Route],
@@ -190,7 +190,7 @@ pub proof fn headsets_reach_the_floor(
     }
   }
 
-  claim finishing_rules.has_no_loop(plan)
+  claim finishing_rules.reaches_floor_in_three(plan)
   claim every seat in plan.seats {
     seat.hears == plan.floor
       or (any source in finishers { seat.hears == source.mic })

@@ -23,7 +23,7 @@ pub spec fn only_delays(plan: Plan, plain: Plan) -> Bool {
 }
 
 // Rule 1. Any chain of headsets reaches the floor by its third, and the floor is no interpreter.
-pub spec fn has_no_loop(plan: Plan) -> Bool {
+pub spec fn reaches_floor_in_three(plan: Plan) -> Bool {
   every a in plan.seats {
     plan.floor != a.mic and every b in plan.seats, c in plan.seats {
       if a.hears == b.mic and b.hears == c.mic { c.hears == plan.floor }
@@ -31,8 +31,9 @@ pub spec fn has_no_loop(plan: Plan) -> Bool {
   }
 }
 
-// Rule 4. A headset plays the floor or a channel, so never a microphone that's off.
-pub spec fn plays_only_live_mics(plan: Plan) -> Bool {
+// Rule 4. A headset plays the floor, a direct channel or one that's finishing, so never a
+// microphone that's off.
+pub spec fn plays_floor_direct_or_finishing(plan: Plan) -> Bool {
   every seat in plan.seats {
     seat.hears == plan.floor or any language in Language.all {
       feed_of(plan, language) is :direct(mic) | :finishing(mic) and seat.hears == mic
@@ -41,7 +42,7 @@ pub spec fn plays_only_live_mics(plan: Plan) -> Bool {
 }
 
 // Rule 4. Whoever is finishing is on air, and has the languages for one of the meeting's channels.
-pub spec fn is_able(finisher: Finisher, offered: Languages, room: Room) -> Bool {
+pub spec fn can_finish(finisher: Finisher, offered: Languages, room: Room) -> Bool {
   offered.has(finisher.job.into) and any who in room.on_air {
     who.mic == finisher.mic and who.can_work(finisher.job.from, finisher.job.into)
   }
@@ -115,7 +116,7 @@ spec fn must_wait(usual: Feed, plain: Plan, finishers: [Finisher]) -> Bool {
 
 // A finishing relay hears their source. Anyone else hears what they would with no allowance, or the
 // floor if that's someone who's held back.
-pub spec fn suits_each_headset(plan: Plan, plain: Plan, finishers: [Finisher]) -> Bool {
+pub spec fn headsets_follow_finishing(plan: Plan, plain: Plan, finishers: [Finisher]) -> Bool {
   every seat in plan.seats, usual in plain.seats {
     if seat.mic == usual.mic {
       if (any each in finishers { each.mic == seat.mic and each.source is not none }) {

@@ -15,11 +15,11 @@ pub fn follow_choices(edit plan: Plan, choices: Map<Mic, Language>, finishing: F
 
   claim listening_rules.only_changes_headsets(plan, old plan)
   claim listening_rules.shows_each_choice(plan, choices)
-  claim listening_rules.suits_each_headset(plan, old plan, finishers)
-  claim listening_rules.plays_only_live_mics(plan)
-  claim listening_rules.has_no_loop(plan)
+  claim listening_rules.headsets_follow_choices(plan, old plan, finishers)
+  claim listening_rules.plays_floor_or_any_channel(plan)
+  claim listening_rules.reaches_floor_in_four(plan)
 
-  proof listening_proofs.headsets_reach_the_floor(plan)
+  proof listening_proofs.a_loop_would_be_short(plan)
   if choices.is_empty() { return }
 
   for at in 0..plan.seats.size {

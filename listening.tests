@@ -42,7 +42,7 @@ test "a choice goes when its interpreter leaves, and an empty seat can't choose 
   expect seat_of(board, benoit).choice is none and seat_of(board, benoit).hears == english
 }
 
-test "a resting partner hears the channel that they choose, until they clear it" {
+test "a partner with no job hears the channel that they choose, until they clear it" {
   var board = meeting(two_channels, [anne], off_air: [benoit], floor: english)
   expect seat_of(board, benoit).hears == english
   board.report(chose(benoit, :french))

@@ -4,7 +4,7 @@
 import random
 import ./finishing_generated { draw_busy_event }
 import ./language { Language, Mic }
-import ./model { Model, check_no_feedback }
+import ./model { Model, check_no_loop }
 import ./plan { Plan }
 import ./room { Choice, Event }
 import ./switchboard { Settings, Switchboard }
@@ -79,7 +79,7 @@ test "listening agrees with the model, and only affects headsets" (seed: u32) {
 
     plan = board.plan()
     expect plan == expected(unchosen.plan(), model.choices, seconds * 1s)
-    check_no_feedback(plan)
+    check_no_loop(plan)
     expect plan.seats.all(seat => {
       seat.hears == plan.floor or model.switched_on.any(mic => seat.hears == mic)
     })

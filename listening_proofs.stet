@@ -3,8 +3,8 @@
 import ./finishing { Finisher }
 import ./language { Language, Mic }
 import ./listening_rules {
-  due, has_source, heard_on, is_on_a_channel, leads_to, only_changes_headsets, plays_only_live_mics,
-  suits,
+  due, has_source, heard_on, is_on_a_channel, leads_to, only_changes_headsets,
+  plays_floor_or_any_channel, suits,
 }
 import ./plan { Plan }
 
@@ -23,7 +23,7 @@ pub spec fn is_sound(plan: Plan) -> Bool {
   (every i, a in plan.seats, j, b in plan.seats {
     if a.mic == b.mic { i == j }
   })
-    and plays_only_live_mics(plan)
+    and plays_floor_or_any_channel(plan)
     and has_no_short_loop(plan)
     and (every channel in Language.all {
       if heard_on(plan, channel) is some(mic) {
@@ -93,8 +93,8 @@ pub proof fn one_more_is_done(
 }
 
 // Rule 1. There are three channels, so a longer chain would have a short loop in it.
-pub proof fn headsets_reach_the_floor(plan: Plan) {
+pub proof fn a_loop_would_be_short(plan: Plan) {
   require is_sound(plan)
 
-  claim listening_rules.has_no_loop(plan)
+  claim listening_rules.reaches_floor_in_four(plan)
 }

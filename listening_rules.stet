@@ -39,14 +39,14 @@ pub spec fn is_on_a_channel(plan: Plan, mic: Mic?) -> Bool {
 }
 
 // Rule 4. A headset plays the floor or a channel, so never a microphone that's off.
-pub spec fn plays_only_live_mics(plan: Plan) -> Bool {
+pub spec fn plays_floor_or_any_channel(plan: Plan) -> Bool {
   every seat in plan.seats {
     seat.hears == plan.floor or is_on_a_channel(plan, seat.hears)
   }
 }
 
 // Rule 1. Any chain of headsets reaches the floor by its fourth, and the floor is no interpreter.
-pub spec fn has_no_loop(plan: Plan) -> Bool {
+pub spec fn reaches_floor_in_four(plan: Plan) -> Bool {
   every a in plan.seats {
     plan.floor != a.mic and every b in plan.seats, c in plan.seats, d in plan.seats {
       if a.hears == b.mic and b.hears == c.mic and c.hears == d.mic { d.hears == plan.floor }
@@ -56,7 +56,7 @@ pub spec fn has_no_loop(plan: Plan) -> Bool {
 
 // Rule 9, and the rest. A headset plays the choice that's due, unless that would bring its
 // interpreter's own output back. Any other is as it would be if nobody had chosen.
-pub spec fn suits_each_headset(plan: Plan, unchosen: Plan, finishers: [Finisher]) -> Bool {
+pub spec fn headsets_follow_choices(plan: Plan, unchosen: Plan, finishers: [Finisher]) -> Bool {
   plan.seats.size == unchosen.seats.size
     and every i, seat in plan.seats { suits(seat, unchosen.seats[i].hears, plan, finishers) }
 }

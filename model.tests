@@ -140,10 +140,10 @@ pub fn Model.check_sound(self, plan: Plan) {
   }
 
   expect plan.seats.all(seat => (seat.job is not none) == working(plan).has(seat.mic))
-  check_no_feedback(plan)
+  check_no_loop(plan)
 }
 
-pub fn check_no_feedback(plan: Plan) {
+pub fn check_no_loop(plan: Plan) {
   for seat in plan.seats {
     // Follow the sound upstream from this headset.
     var passed = [seat.mic].map(mic => mic), source = seat.hears

@@ -100,7 +100,7 @@ fn feed(language: Language, offered: Languages, room: Room, routes: [Route]) -> 
 }
 
 // Whoever can't follow the speaker hears a direct interpretation that they understand, if there is
-// one. That's what a relay works from, and a resting partner hears it too, ready to take over.
+// one. That's what a relay works from, and a partner with no job hears it too, ready to take over.
 fn headset(interpreter: Interpreter, room: Room, routes: [Route]) -> Mic? {
   spoken = room.spoken else return room.floor()
   if interpreter.understands.has(spoken) { return room.floor() }
@@ -186,9 +186,9 @@ pub fn Plan.delay(edit self, routes: [Route], finishing: Finishing) {
   claim finishing_rules.plays_each_finisher(self, finishers)
   claim finishing_rules.shows_each_finisher(self, finishers, finishing.allowance)
   claim finishing_rules.waits_when_needed(self, old self, finishers)
-  claim finishing_rules.suits_each_headset(self, old self, finishers)
-  claim finishing_rules.plays_only_live_mics(self)
-  claim finishing_rules.has_no_loop(self)
+  claim finishing_rules.headsets_follow_finishing(self, old self, finishers)
+  claim finishing_rules.plays_floor_direct_or_finishing(self)
+  claim finishing_rules.reaches_floor_in_three(self)
   claim @shows_started(routes, finishing)
 
   if finishing.finishers.is_empty() { return }
@@ -219,7 +219,7 @@ pub fn Plan.delay(edit self, routes: [Route], finishing: Finishing) {
       .map(each => Countdown { channel: each.job.into, time_left: each.time_left }),
   })
 
-  proof finishing_proofs.headsets_reach_the_floor(self, plain, routes, finishing)
+  proof finishing_proofs.finishing_makes_no_loop(self, plain, routes, finishing)
 }
 
 fn Plan.delayed_feed(self, channel: Language, routes: [Route], finishing: Finishing) -> Feed {

@@ -164,7 +164,7 @@ test "a partner who works both ways is preferred, unless another is on air alrea
   expect seat_of(board, anne).prompt == :hand_over_to(into_french.mic)
 }
 
-test "one resting interpreter is called on air for each channel that needs one" {
+test "one interpreter is called on air for each channel that needs one" {
   var board = meeting(no_allowance, [], off_air: [anne, benoit, ida, joanasie])
   speak(edit board, :indigenous)
   expect board.prompts() == [:go_on_air, :nothing, :go_on_air, :nothing]
@@ -180,7 +180,7 @@ test "nobody is called on air for a job that someone on air is waiting to do" {
   expect board.prompts() == [:nothing, :nothing, :go_on_air]
 }
 
-test "a resting interpreter is called on air to replace a relay, and only then" {
+test "someone off air is called on air to replace a relay, and only then" {
   var board = meeting(no_allowance, [anne, ida], off_air: [tina])
   speak(edit board, :english)
   expect seat_of(board, tina).prompt == :nothing

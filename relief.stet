@@ -3,7 +3,7 @@
 import ./fatigue { Fatigue }
 import ./language { Interpreter, Language, Languages, Mic }
 import ./relief_proofs { has_spare_partner, is_routed }
-import ./routing { Job, Route, is_resting, route_into, route_of }
+import ./routing { Job, Route, is_recovering, route_into, route_of }
 import ./rules
 import ./trial { loses_no_channel, try_swap }
 
@@ -173,7 +173,7 @@ fn Booths.stand_in(self, route: Route, free: [Interpreter], agreed: [Swap]) -> I
 
   leaving = agreed.map(swap => swap.tired) + [route.mic]
   staying = (@on_air + agreed.map(swap => swap.partner)).filter(each => {
-    not leaving.has(each.mic) and not is_resting(each.mic, @routes, @fatigue)
+    not leaving.has(each.mic) and not is_recovering(each.mic, @routes, @fatigue)
   })
 
   with_help = routing.choose(@offered, @spoken, staying + free, @routes)

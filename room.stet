@@ -41,8 +41,8 @@ pub type Room {
   // The floor microphones that are on, in the order they were switched on.
   pub readonly speakers: List<Mic> = [],
   pub readonly declared: Map<Mic, Language> = Map(),
-  // The language being interpreted. It outlasts its speaker, since interpreters run some seconds
-  // behind and have a sentence to finish. It's none while an undeclared microphone has the floor.
+  // The language that the jobs are for. It outlasts its speaker, so that interpreters keep their
+  // jobs through a silence. It's none while an undeclared microphone has the floor.
   pub readonly spoken: Language? = none,
   // The last declared language to have had the floor.
   pub readonly last_spoken: Language? = none,

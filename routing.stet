@@ -99,13 +99,13 @@ pub fn reroute(
   claim is_best(result, channels, spoken, on_air)
   claim if is_new_language(spoken, previous) { rules.keeps_the_work(previous, result, on_air) }
 
-  fit = on_air.filter(each => not is_resting(each.mic, previous, fatigue))
-  resting = on_air.filter(each => is_resting(each.mic, previous, fatigue))
+  fit = on_air.filter(each => not is_recovering(each.mic, previous, fatigue))
+  recovering = on_air.filter(each => is_recovering(each.mic, previous, fatigue))
   var routes = choose(channels, spoken, fit, previous)
 
-  team = fit + resting
-  if not resting.is_empty() {
-    with_help = choose(channels, spoken, team, previous, to_spare: resting)
+  team = fit + recovering
+  if not recovering.is_empty() {
+    with_help = choose(channels, spoken, team, previous, to_spare: recovering)
     would_serve = with_help.size > routes.size
     would_end_relay = count_direct(with_help, spoken) > count_direct(routes, spoken)
     if would_serve or would_end_relay { routes = with_help }
@@ -146,7 +146,7 @@ fn keep_at_work(routes: [Route], team: [Interpreter], previous: [Route]) -> List
 }
 
 // Whether someone has stopped work, and is still tired.
-pub fn is_resting(mic: Mic, routes: [Route], fatigue: Fatigue) -> Bool {
+pub fn is_recovering(mic: Mic, routes: [Route], fatigue: Fatigue) -> Bool {
   route_of(routes, mic) is none and fatigue.is_tired(mic)
 }
 

@@ -24,7 +24,7 @@ pub spec fn shows_the_room(plan: Plan, room: Room) -> Bool {
 
 // Rule 1. A headset plays the floor, or someone else whose headset does, and the floor is never an
 // interpreter. So no chain of headsets comes back to where it began.
-pub spec fn has_no_feedback(plan: Plan) -> Bool {
+pub spec fn reaches_floor_in_two(plan: Plan) -> Bool {
   every seat in plan.seats {
     plan.floor != seat.mic and seat.hears != seat.mic and every source in plan.seats {
       if seat.hears == source.mic { source.hears == plan.floor }
@@ -57,7 +57,7 @@ pub spec fn is_truthful(plan: Plan, language: Language, offered: Languages, room
 }
 
 // Rule 4. A headset plays the floor or a direct channel, so never a microphone that's off.
-pub spec fn plays_only_live_mics(plan: Plan) -> Bool {
+pub spec fn plays_floor_or_direct(plan: Plan) -> Bool {
   every seat in plan.seats {
     seat.hears == plan.floor or any language in Language.all {
       feed_of(plan, language) is :direct(mic) and seat.hears == mic
@@ -67,7 +67,7 @@ pub spec fn plays_only_live_mics(plan: Plan) -> Bool {
 
 // Rule 4. Whoever can follow the speaker hears the floor. Anyone else hears a direct channel that
 // they understand, or the floor if there's none.
-pub spec fn suits_each_headset(plan: Plan, room: Room) -> Bool {
+pub spec fn headsets_follow_languages(plan: Plan, room: Room) -> Bool {
   every seat in plan.seats, who in room.interpreters {
     if seat.mic == who.mic {
       if room.spoken is some(spoken)

@@ -59,7 +59,7 @@ pub type Switchboard {
   }
   // Whoever is finishing is on air, and isn't someone who should be back at work.
   claim every each in @finishing.finishers {
-    finishing_rules.is_able(each, @offered, @room) and every route in @routes {
+    finishing_rules.can_finish(each, @offered, @room) and every route in @routes {
       if route.mic == each.mic and route.job.into == each.job.into {
         @room.floor_language() != each.language
       }
@@ -234,9 +234,9 @@ export fn Switchboard.plan(self) -> Plan {
 
   claim listening_rules.only_changes_headsets(result, unchosen)
   claim listening_rules.shows_each_choice(result, @choices)
-  claim listening_rules.suits_each_headset(result, unchosen, @finishing.finishers)
-  claim listening_rules.has_no_loop(result)
-  claim listening_rules.plays_only_live_mics(result)
+  claim listening_rules.headsets_follow_choices(result, unchosen, @finishing.finishers)
+  claim listening_rules.reaches_floor_in_four(result)
+  claim listening_rules.plays_floor_or_any_channel(result)
   claim shows_the_meeting(result, self)
 
   var chosen = @plan_without_choices()
@@ -250,9 +250,9 @@ fn Switchboard.plan_without_choices(self) -> Plan {
   spec finishers = @finishing.finishers
 
   claim finishing_rules.only_delays(result, plain)
-  claim finishing_rules.has_no_loop(result)
-  claim finishing_rules.plays_only_live_mics(result)
-  claim finishing_rules.suits_each_headset(result, plain, finishers)
+  claim finishing_rules.reaches_floor_in_three(result)
+  claim finishing_rules.plays_floor_direct_or_finishing(result)
+  claim finishing_rules.headsets_follow_finishing(result, plain, finishers)
   claim finishing_rules.waits_when_needed(result, plain, finishers)
   claim shows_the_meeting(result, self)
   claim listening_proofs.is_ready(result, finishers)
@@ -265,9 +265,9 @@ fn Switchboard.plan_without_choices(self) -> Plan {
 // Returns the plan in which every job has started, and nobody has chosen a channel.
 fn Switchboard.plan_without_allowance(self) -> Plan {
   claim rules.shows_the_room(result, @room)
-  claim rules.has_no_feedback(result)
-  claim rules.plays_only_live_mics(result)
-  claim rules.suits_each_headset(result, @room)
+  claim rules.reaches_floor_in_two(result)
+  claim rules.plays_floor_or_direct(result)
+  claim rules.headsets_follow_languages(result, @room)
   claim rules.gives_only_real_jobs(result)
   claim every seat in result.seats { seat.choice is none }
   claim result.has_channels_for(@live_routes())

@@ -70,7 +70,7 @@ test "a handover happens when the outgoing interpreter switches off, and the rel
   expect seat_of(board, anne).hears == joanasie.mic
 }
 
-test "interpreters can finish their sentence after the speaker switches off" {
+test "interpreters keep their jobs and channels through a silence" {
   var board = meeting(no_allowance, [anne, ida])
   speak(edit board, :indigenous)
   board.report(:speaker_off(speaker))

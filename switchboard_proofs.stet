@@ -30,7 +30,7 @@ proof fn finishing_follows(
     if each.source == source.mic { was.finishers.has(each) }
   }
 
-  claim every each in after.finishers { finishing_rules.is_able(each, before.offered, room) }
+  claim every each in after.finishers { finishing_rules.can_finish(each, before.offered, room) }
   claim finishing_rules.ends_rightly(
     event, room, routes, was.allowance, was.finishers, after.finishers,
   )
@@ -40,8 +40,11 @@ proof fn finishing_follows(
     )
   }
 
-  prove every each in begun.finishers { finishing_rules.is_able(each, before.offered, before.room) }
-  finishing_proofs.those_who_stay_are_able(
+  prove every each in begun.finishers {
+    finishing_rules.can_finish(each, before.offered, before.room)
+  }
+
+  finishing_proofs.those_who_stay_can_finish(
     event, before.offered, before.room, room, routes, begun, after,
   )
   finishing_proofs.only_the_ended_stop(event, room, routes, was, begun, after)

@@ -4,7 +4,7 @@
 import ./language { Interpreter, Mic }
 import ./relief { Booths, Swap }
 import ./relief_proofs { a_spare_partner_keeps_every_channel, has_spare_partner, is_routed }
-import ./routing { Route, is_resting, route_into }
+import ./routing { Route, is_recovering, route_into }
 
 // Who would be on air, and with what routes, after the buttons that have been tried so far.
 pub type Trial {
@@ -63,7 +63,7 @@ pub fn try_swap(booths: Booths, swap: Swap, earlier: [Swap] = []) -> Harm {
   }
 
   if not is_kept { return :loses_a_channel }
-  is_recalled = after.any(route => is_resting(route.mic, booths.routes, booths.fatigue))
+  is_recalled = after.any(route => is_recovering(route.mic, booths.routes, booths.fatigue))
   if is_recalled { :recalls_the_tired } else { :harmless }
 }
 
