@@ -1,7 +1,8 @@
-// Lemmas that lead from what the code does to what finishing_rules.stet asks. In them, `plain` is
-// the plan with no allowance, and `begun` is who's finishing once the event's new finishers have
-// been added.
+// Terms and lemmas that lead from what finishing.stet and delay.stet do to what
+// finishing_rules.stet asks. In them, `plain` is the plan with no allowance, and `begun` is who's
+// finishing once the event's new finishers have been added.
 
+import ./delay { delayed_headset }
 import ./event_rules { follows_on_air }
 import ./finishing { Finisher, Finishing, are_routes_for, finisher_for }
 import ./finishing_rules {
@@ -11,6 +12,60 @@ import ./language { Language, Languages }
 import ./plan { Plan }
 import ./room { Event, Room }
 import ./routing { Route, route_into, route_of }
+
+// Whether the channels are those of these routes, with nothing delayed.
+pub spec fn has_channels_for(plan: Plan, routes: [Route]) -> Bool {
+  (every route in routes {
+    route_into(routes, route.job.into) == route and route_of(routes, route.mic) == route
+  })
+    and every channel in Language.all {
+      usual = plan.channels[Int(channel)]
+      match route_into(routes, channel) {
+        some(route) if route_into(routes, route.job.from) is none => usual == :direct(route.mic)
+        some(route) => usual == :relay(route.mic)
+        none => usual is :unserved(_) or (usual is :floor(mic) and plan.floor == mic)
+      }
+    }
+}
+
+// Whether the seats are too.
+pub spec fn has_seats_for(plan: Plan, routes: [Route]) -> Bool {
+  (every i, a in plan.seats, j, b in plan.seats {
+    if a.mic == b.mic { i == j }
+  })
+    and (every route in routes {
+      any seat in plan.seats { seat.mic == route.mic }
+    })
+    and every seat in plan.seats {
+      seat.finishing is none
+        and plan.floor != seat.mic
+        and seat.job == route_of(routes, seat.mic)?.job
+        and (if seat.job is some(job) {
+          seat.hears == (route_into(routes, job.from)?.mic else plan.floor)
+        })
+        and (seat.hears == plan.floor or any route in routes {
+          seat.hears == route.mic and route_into(routes, route.job.from) is none
+        })
+    }
+}
+
+// Whether the channels show an interpreter at work exactly where a job has started.
+pub spec fn shows_started(plan: Plan, routes: [Route], finishing: Finishing) -> Bool {
+  every channel in Language.all {
+    feed = plan.channels[Int(channel)]
+    match route_into(routes, channel) {
+      some(route) if finishing.has_started(route, routes) => {
+        feed
+          == if route_into(routes, route.job.from) is none {
+            :direct(route.mic)
+          } else {
+            :relay(route.mic)
+          }
+      }
+      else => feed is not :direct(_) | :relay(_)
+    }
+  }
+}
 
 // The jobs that had started are the ones that the plan showed on the channels, and those who stay
 // finishing are the ones who were displaced.
@@ -34,7 +89,7 @@ pub proof fn the_displaced_begin(
     none => begun.finishers == before.finishers
   }
 
-  spec is_shown = had_floor is none or shown.shows_started(old_routes, before)
+  spec is_shown = had_floor is none or shows_started(shown, old_routes, before)
   claim if is_shown {
     begins_rightly(
       shown, had_floor, room, routes, before.allowance, before.finishers, after.finishers,
@@ -151,7 +206,7 @@ pub proof fn only_the_ended_stop(
 pub proof fn the_held_back_go_unheard(plain: Plan, routes: [Route], finishing: Finishing) {
   spec finishers = finishing.finishers
 
-  require plain.has_channels_for(routes) and plain.has_seats_for(routes)
+  require has_channels_for(plain, routes) and has_seats_for(plain, routes)
 
   claim every route in routes {
     any seat in plain.seats { seat.mic == route.mic and seat.job == route.job }
@@ -179,14 +234,14 @@ pub proof fn finishing_makes_no_loop(
 ) {
   spec finishers = finishing.finishers
 
-  require plain.has_channels_for(routes) and plain.has_seats_for(routes)
+  require has_channels_for(plain, routes) and has_seats_for(plain, routes)
   require every each in finishers, seat in plain.seats, route in routes {
     if seat.mic == each.mic and seat.hears == route.mic { each.job.from != route.job.from }
   }
 
   require plan.floor == plain.floor and every seat in plan.seats {
     any usual in plain.seats {
-      usual.mic == seat.mic and seat.hears == plain.delayed_headset(usual, routes, finishing)
+      usual.mic == seat.mic and seat.hears == delayed_headset(plain, usual, routes, finishing)
     }
   }
 

@@ -6,6 +6,7 @@ must not panic
 
 part switchboard_proofs, switchboard_rules
 
+import ./delay
 import ./event_rules
 import ./fatigue { Fatigue }
 import ./finishing { Finishing, longest_allowance }
@@ -15,6 +16,7 @@ import ./language { Language, Languages, Mic }
 import ./listening
 import ./listening_proofs
 import ./listening_rules
+import ./plain_plan
 import ./plan { Plan }
 import ./prompts { prompts }
 import ./relief { Booths, Swap }
@@ -258,7 +260,7 @@ fn Switchboard.plan_without_choices(self) -> Plan {
   claim listening_proofs.is_ready(result, finishers)
 
   var delayed = @plan_without_allowance()
-  delayed.delay(@live_routes(), @finishing)
+  delay.follow_finishing(edit delayed, @live_routes(), @finishing)
   delayed
 }
 
@@ -270,7 +272,7 @@ fn Switchboard.plan_without_allowance(self) -> Plan {
   claim rules.headsets_follow_languages(result, @room)
   claim rules.gives_only_real_jobs(result)
   claim every seat in result.seats { seat.choice is none }
-  claim result.has_channels_for(@live_routes())
+  claim finishing_proofs.has_channels_for(result, @live_routes())
   claim every language in Language.all { rules.is_truthful(result, language, @offered, @room) }
   claim if @room.spoken is some(spoken) { rules.prefers_direct(result, spoken, @room.on_air) }
   claim if @room.spoken is some(spoken) {
@@ -302,7 +304,7 @@ fn Switchboard.plan_without_allowance(self) -> Plan {
   }
 
   routes = @live_routes()
-  plan.draw_up(@offered, @room, routes, prompts(@offered, @room, routes, @fatigue))
+  plain_plan.draw_up(@offered, @room, routes, prompts(@offered, @room, routes, @fatigue))
 }
 
 // Nobody has a job while the speaker's language isn't known.

@@ -41,7 +41,7 @@ spec fn shows_the_meeting(plan: Plan, board: Switchboard) -> Bool {
   rules.shows_the_room(plan, board.room)
     and finishing_rules.plays_each_finisher(plan, finishers)
     and finishing_rules.shows_each_finisher(plan, finishers, board.finishing.allowance)
-    and plan.shows_started(routes, board.finishing)
+    and finishing_proofs.shows_started(plan, routes, board.finishing)
     and (every seat in plan.seats { seat.job == routing.route_of(routes, seat.mic)?.job })
     and every route in routes {
       any seat in plan.seats { seat.mic == route.mic and seat.job == route.job }
