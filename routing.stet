@@ -281,8 +281,13 @@ fn staff(job: Job, team: [Interpreter], previous: [Route], busy: Mic? = none) ->
     }
   }
 
-  able = team.filter(each => each.can_work(job.from, job.into) and busy != each.mic)
+  first_in_line = try team.first_where(each => can_take(each, job, busy))
   holder = route_into(previous, job.into)?.mic
-  chosen = try (able.first_where(each => holder == each.mic) else able.first())
+  chosen =
+    team.first_where(each => holder == each.mic and can_take(each, job, busy)) else first_in_line
   Route { mic: chosen.mic, job }
+}
+
+fn can_take(who: Interpreter, job: Job, busy: Mic?) -> Bool {
+  who.can_work(job.from, job.into) and busy != who.mic
 }
