@@ -1,5 +1,5 @@
 # Notes
-There are no open questions.
+There are no open questions. README.md explains the words that are used here.
 
 ## Rules that must always hold
 The code's comments refer to these by number.
@@ -12,7 +12,7 @@ The code's comments refer to these by number.
 6. A tired interpreter is prompted to swap, but is never cut off for being tired.
 7. An interpreter who's finishing is heard on the channel that they were on, and on no other, until it ends in one of the four ways below.
 8. Finishing only delays, and lasts two allowances at most. Jobs, work, prompts and the request to pause are always as they would be with no allowance, and so is the whole plan whenever nobody is finishing.
-9. A choice of channel affects only the headset of the interpreter who made it, and only while they have no job.
+9. Choices of channel affect only the headsets of interpreters who have a choice and no job. All else is as it would be if nobody had chosen.
 10. With an allowance, an interpreter who stays on air is never taken off a channel, while someone has the floor, without time to finish. The one exception is a relay who keeps their job when their source switches off. If the new source is still finishing an earlier language, the relay's channel waits too, and misses the end of their sentence. That can only happen within two allowances of a change of language.
 11. A partner is only named if, with nothing else happening, the tired interpreter could switch off as soon as that partner is on, and no channel would be left without a job. That includes a channel that's only served once the partner is on. If the prompt still stands with the partner on, switching off also puts nobody tired to work. The new job may have to wait.
 
@@ -20,15 +20,12 @@ The code's comments refer to these by number.
 The floor:
 - When several microphones are on, the latest to be switched on has the floor, which lets the chair interrupt. When it's switched off, the floor goes back to the latest that's still on. So a forgotten microphone holds people up: it gets the floor between speakers, and that time counts as work.
 - In a silence the interpreters keep their jobs, and the last speaker's own channel is unserved. That alone doesn't ask for a pause, but a language that lost its interpreter goes on asking until it's covered or someone speaks a language that can be.
-- A microphone keeps its declared language. If the one that has the floor has none, nobody has a job, every channel that nobody is finishing on is unserved, and the chair is asked to pause, since guessing could put the wrong language on a channel.
+- If the microphone that has the floor hasn't declared a language, nobody has a job, every channel that nobody is finishing on is unserved, and the chair is asked to pause, since guessing could put the wrong language on a channel.
 - An undeclared microphone only suspends the jobs. Once it's off or has declared, the meeting goes on from the last declared language, with the interpreters in their places and any pause still asked for. The time in between isn't work, so it counts toward a rest.
 - A meeting has one Indigenous language at most, and the library doesn't need to know which. It may be spoken and interpreted in a meeting that has no channel for it.
-- What an unserved channel plays is up to the daemon.
 - A microphone can't be the floor's and an interpreter's at once. To change an interpreter's languages, they leave and join again.
 
 Giving out the jobs:
-- An interpreter can work from any language that they understand into any other that they speak. Anyone who can do the same job is a partner.
-- A lone interpreter who switches off loses coverage at once, so the daemon shouldn't report a cough button.
 - Anyone on air counts as available, even when they're tired and have no job, and nothing asks them to switch off.
 - A direct interpretation is available if its interpreter is on air, and isn't the only one who can feed the other channel. If only they understand the speaker, one channel is direct and the other is relayed from it.
 - A relay never goes through a language that has no channel. If only such a relay could cover a language, the chair is asked to pause.
@@ -48,19 +45,18 @@ Finishing:
 - "Finished" changes nothing if the interpreter isn't finishing.
 
 Headsets:
-- An interpreter who doesn't understand the speaker hears a direct interpretation that they do understand, whether or not they have a job. If there are two, it's the first in the order of the channels. Anyone else hears the floor, even under an undeclared microphone.
+- Unless finishing or a choice changes it, an interpreter who doesn't understand the speaker hears a direct interpretation that they do understand, whether or not they have a job. If there are two, it's the first in the order of the channels. Otherwise they hear the floor, even under an undeclared microphone.
 - An interpreter can't be heard in a headset, other than by their finishing relay or by a choice of their channel, if they aren't yet on their job's channel or are finishing a language other than the last declared one to have the floor. Whoever would hear them hears the floor meanwhile, even if they understand another direct channel.
 - An interpreter may choose one of the meeting's channels, even if they're off air or don't understand its language. While they have no job, not even one that's waiting, their headset plays what that channel's listeners hear. So someone who has just stopped can hear a relay finishing their last sentence, which is no loop.
 - A choice isn't played while its channel is unserved, while its interpreter is a relay who's still hearing their finishing source, or while it would bring their own output back through any chain of headsets. If several choices would only make a loop together, whoever joined last goes without.
 - Nobody has a choice on joining, and one lasts until they change it, clear it or leave. Choosing a channel that the meeting doesn't have is refused, but an empty seat is the first reason given. Clearing when there's no choice changes nothing.
 
 Tiredness and prompts:
-- An interpreter is tired once they've worked a turn. Work adds up across short breaks, and only an unbroken rest clears it.
 - Tiredness goes with the microphone, and survives leaving and joining again. So someone new at a seat inherits it until the seat has had a full rest, and someone tired who moves to another seat leaves it behind.
 - A spare interpreter is first asked to serve an unserved language, then to relieve a tired partner, and last to end a relay.
 - Nobody who's tired is asked to start work, even if the meeting has to pause. They may still switch on.
 - A partner who's passed over under rule 11 can still be called on air. For example, Tina has all three languages, and is tired and alone on French. A partner's switching on would move her to the unserved Indigenous channel, which her switching off would lose again, so she's shown "no relief".
-- Of the other partners, the one who has been on air longest is asked. If none is on air, it's one who can also work in the other direction, and then whoever has worked least.
+- Of the partners who aren't passed over, the one who has been on air longest is asked. If none is on air, it's one who can also work in the other direction, and then whoever has worked least.
 - If two tired interpreters need the same partner, the one with fewer partners gets them, then the one who has worked longer, and then the first in the order of the channels. While both booths swap, a partner who suits both may get the other's channel, and the second prompt is then corrected.
 - If no partner is spare, a tired interpreter is still prompted to hand over when the others can keep every served channel going, by a relay or by changing channel. The prompt names whoever has to switch on first, if anyone does. Otherwise it names whoever would get the channel, or the other channel if its tired interpreter would move across.
 - Someone tired who's on air with no job can hold up a handover to a relay, since rule 3 would put them to work, until they switch off or have rested. They hold up no other.
