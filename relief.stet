@@ -88,6 +88,7 @@ pub fn Booths.swaps(self, willing: [Interpreter]) -> List<Swap> {
   }
 
   for at, route in tired {
+    // Each swap so far pairs someone tired with a spare partner, who needs no trial.
     invariant every swap in swaps { @is_due(swap.tired) and willing.has(swap.partner) }
     invariant every swap in swaps {
       any done in tired[..at] { done.mic == swap.tired }

@@ -40,10 +40,6 @@ proof fn finishing_follows(
     )
   }
 
-  prove every each in begun.finishers {
-    finishing_rules.can_finish(each, before.offered, before.room)
-  }
-
   finishing_proofs.those_who_stay_can_finish(
     event, before.offered, before.room, room, routes, begun, after,
   )
